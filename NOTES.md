@@ -1,0 +1,18 @@
+# Notes
+
+## Open questions about the spec
+- **Must everyone rank everyone?** The spec doesn't say. Here lists may be partial, and nobody is
+  ever matched with someone who isn't on their list. So an applicant can end with no seat while a
+  school that didn't rank them has an empty one.
+- **What if a district never comes back?** The spec only promises a result once failures subside.
+  Here a district that hasn't yet made its offers final waits for the missing one, however long.
+
+## Rules that must always hold
+1. **We get the result that one machine would compute.** The final placement is stable, and no
+   stable placement gives any applicant a school that they like better.
+2. **A final offer is final.** No offer becomes final while an application or a rejection anywhere
+   could still displace it, and no crash takes it back.
+3. **Nobody has two seats,** not even tentatively, whatever is repeated, late or restarted.
+4. **No school is overfilled,** not even tentatively.
+5. **The round ends.** Once failures subside, every district makes its offers final.
+6. **A run can be replayed.** The same market, options and seed give the same run.
