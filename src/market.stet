@@ -1,0 +1,35 @@
+// The districts that share an admissions round, with their applicants and schools.
+
+// An id is also an address: it says which district's node to write to.
+pub data ApplicantId { district: Size, number: Size }
+pub data SchoolId { district: Size, number: Size }
+
+// A strict order of preference, with the favorite first. Whatever is left out is unacceptable.
+pub type Ranking<T> { pub readonly order: List<T> }
+  claim @order.all_distinct(item => item)
+
+// Returns none if an item appears twice.
+pub fn Ranking.of<T: Key + Copy>(take order: List<T>) -> Ranking<T>? {
+  var seen = Set<T>()
+  for item in order {
+    if not seen.add(item) { return none }
+  }
+
+  Ranking { order }
+}
+
+pub data Applicant { name: Text, choices: Ranking<SchoolId> }
+pub data School { name: Text, seats: Size, ranking: Ranking<ApplicantId> }
+
+// All that one node is told about the market. Other districts appear in it only as ids.
+pub data District { name: Text, applicants: List<Applicant>, schools: List<School> }
+
+pub data Market { districts: List<District> }
+
+pub fn Market.applicant(self, id: ApplicantId) -> read Applicant {
+  @districts[id.district].applicants[id.number]
+}
+
+pub fn Market.school(self, id: SchoolId) -> read School {
+  @districts[id.district].schools[id.number]
+}

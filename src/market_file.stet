@@ -1,0 +1,109 @@
+// Reads a market from text such as this:
+//
+//     district north
+//     school oak 2: ann bo    # two seats, and it likes ann best
+//     applicant ann: elm oak
+import ./market { Applicant, ApplicantId, District, Market, Ranking, School, SchoolId }
+
+pub data InvalidLine { line_number: Int, problem: Text }
+
+type Heading = district(Text) | school(name: Text, seats: Size) | applicant(Text)
+
+// One line of the file. `ranked` has the names after its colon.
+data Line { number: Int, heading: Heading, ranked: List<Text> }
+
+data Directory {
+  districts: Set<Text> = Set(),
+  applicants: Map<Text, ApplicantId> = Map(),
+  schools: Map<Text, SchoolId> = Map(),
+}
+
+pub fn parse(text: Str) -> Market {
+  var lines = List<Line>()
+  for index, line in text.lines() {
+    (content, _) = line.cut('#')
+    if not content.is_blank() { lines.push(parse_line(index + 1, content)) }
+  }
+
+  // A ranking may name someone further down the file, so everyone gets an id first.
+  directory = assign_ids(lines)
+  var districts = List<District>()
+  for line in lines {
+    match line.heading {
+      :district(name) => districts.push(District { name, applicants: [], schools: [] })
+      :school(name, seats) => {
+        ranking = line.ranking(directory.applicants, "applicant")
+        districts[districts.size - 1].schools.push(School { name, seats, ranking })
+      }
+      :applicant(name) => {
+        choices = line.ranking(directory.schools, "school")
+        districts[districts.size - 1].applicants.push(Applicant { name, choices })
+      }
+    }
+  }
+
+  Market { districts }
+}
+
+fn parse_line(number: Int, content: Str) -> Line {
+  (before, after) = content.cut(':')
+  heading: Heading = match before.words().list() {
+    ["district", name] if after is none => :district(name)
+    ["applicant", name] if after is not none => :applicant(name)
+    ["school", name, seats] if after is not none => :school(name, parse_seats(number, seats))
+    ["district", ..] => fail invalid(number, "expected `district NAME`")
+    ["applicant", ..] => fail invalid(number, "expected `applicant NAME: SCHOOL...`")
+    ["school", ..] => fail invalid(number, "expected `school NAME SEATS: APPLICANT...`")
+    else => fail invalid(number, "expected `district`, `school` or `applicant`")
+  }
+
+  Line { number, heading, ranked: (after else "").words().map(name => copy name) }
+}
+
+fn parse_seats(line_number: Int, word: Str) -> Size {
+  if word.parse_digits(10) is some(number) and Size.of(number) is some(seats) { return seats }
+  fail invalid(line_number, "{word} isn't a number of seats")
+}
+
+fn assign_ids(lines: [Line]) -> Directory {
+  var directory = Directory {}, applicant_count: Size = 0, school_count: Size = 0
+  for line in lines {
+    if line.heading is not :district(_) and directory.districts.is_empty() {
+      fail invalid(line.number, "a `district` line has to come first")
+    }
+
+    match line.heading {
+      :district(name) => {
+        if not directory.districts.add(name) { fail line.repeats("district", name) }
+        (applicant_count, school_count) = (0, 0)
+      }
+      :school(name, _) => {
+        id = SchoolId { district: directory.districts.size - 1, number: school_count }
+        if directory.schools.put(name, id) is not none { fail line.repeats("school", name) }
+        school_count += 1
+      }
+      :applicant(name) => {
+        id = ApplicantId { district: directory.districts.size - 1, number: applicant_count }
+        if directory.applicants.put(name, id) is not none { fail line.repeats("applicant", name) }
+        applicant_count += 1
+      }
+    }
+  }
+
+  directory
+}
+
+fn Line.ranking<Id: Key + Copy>(self, ids: Map<Text, Id>, kind: Str) -> Ranking<Id> {
+  var order = List<Id>()
+  for name in @ranked {
+    order.push(ids.get(name) else fail invalid(@number, "no {kind} is named {name}"))
+  }
+
+  Ranking.of(order) else fail invalid(@number, "the same {kind} is ranked twice")
+}
+
+fn Line.repeats(self, kind: Str, name: Str) -> InvalidLine {
+  invalid(@number, "another {kind} is already named {name}")
+}
+
+fn invalid(line_number: Int, problem: Str) -> InvalidLine { InvalidLine { line_number, problem } }

@@ -1,0 +1,49 @@
+test "a ranking can name someone in a later district" {
+  parsed = parse("""
+    # Two districts
+    district north
+    school oak 2: bo ann  # bo is its favorite
+    applicant ann: elm oak
+
+    district south
+    applicant cy:
+    applicant bo : oak
+    school elm 0:
+    """)
+
+  ann = ApplicantId { district: 0, number: 0 }
+  bo = ApplicantId { district: 1, number: 1 }
+  oak = SchoolId { district: 0, number: 0 }
+  elm = SchoolId { district: 1, number: 0 }
+  expect parsed.districts.map(district => district.name) == ["north", "south"]
+  expect parsed.school(oak).seats == 2 and parsed.school(oak).ranking.order == [bo, ann]
+  expect parsed.school(elm).seats == 0 and parsed.school(elm).ranking.order.is_empty()
+  expect parsed.applicant(ann).choices.order == [elm, oak]
+  expect parsed.applicant(bo).name == "bo" and parsed.applicant(bo).choices.order == [oak]
+}
+
+expect parse("").districts.is_empty()
+
+fn problem_with(text: Str) -> Text {
+  _ = parse(text) catch e { return "{e.line_number}: {e.problem}" }
+  "none"
+}
+
+test problem_with {
+  "district a\r\nschool a 1: a\r\napplicant a: a\r\n"    => "none"
+  "pupil ann: oak"                                       => "1: expected `district`, `school` or `applicant`"
+  "\ndistrict far north"                                 => "2: expected `district NAME`"
+  "district n: oak"                                      => "1: expected `district NAME`"
+  "district n\napplicant ann"                            => "2: expected `applicant NAME: SCHOOL...`"
+  "district n\nschool oak: ann"                          => "2: expected `school NAME SEATS: APPLICANT...`"
+  "district n\nschool oak -1:"                           => "2: -1 isn't a number of seats"
+  "district n\nschool oak 99999999999999999999:"         => "2: 99999999999999999999 isn't a number of seats"
+  "school oak 1:"                                        => "1: a `district` line has to come first"
+  "district n\ndistrict n"                               => "2: another district is already named n"
+  "district n\nschool oak 1:\ndistrict s\nschool oak 1:" => "4: another school is already named oak"
+  "district n\napplicant bo:\napplicant bo:"             => "3: another applicant is already named bo"
+  "district n\napplicant ann: oak"                       => "2: no school is named oak"
+  "district n\nschool oak 1: ann"                        => "2: no applicant is named ann"
+  "district n\nschool oak 1:\napplicant ann: oak oak"    => "3: the same school is ranked twice"
+  "district n\nschool oak 1: bo bo\napplicant bo:"       => "2: the same applicant is ranked twice"
+}
