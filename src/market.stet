@@ -33,3 +33,6 @@ pub fn Market.applicant(self, id: ApplicantId) -> read Applicant {
 pub fn Market.school(self, id: SchoolId) -> read School {
   @districts[id.district].schools[id.number]
 }
+
+// Each applicant's school, or none if they have no seat, by district and then by number.
+pub type Placement = List<List<SchoolId?>>
