@@ -1,0 +1,109 @@
+// The rules that one district's node follows.
+//
+// It saves each notice that it receives, and says nothing that rests on one until that's saved. It
+// repeats each notice of its own until it gets a receipt. It closes the round, which makes its
+// offers final, when the districts' balances add up to 0. Balances never rise, so a stale one can
+// only make it wait.
+import ./ledger { Ledger }
+import ./market { District, SchoolId }
+import ./notice { Notice }
+
+pub type Message =
+  | notice(Notice)
+  | receipt(Notice)  // The sender has saved this notice.
+  | question         // What's your balance?
+  | balance(Int)
+
+pub data Envelope { from: Size, to: Size, message: Message }
+
+// All that survives a crash.
+pub data Journal { notices: List<Notice> = [], is_closed: Bool = false }
+
+pub type Node {
+  pub readonly ledger: Ledger,
+  pub readonly unsaved: List<Notice> = [],
+  unconfirmed: Set<Notice> = Set(),
+  outbox: List<Envelope> = [],
+  pub readonly balances: List<Int?>,  // the lowest that each district has reported
+  pub readonly is_closed: Bool,
+}
+
+// Starts a node from what it has saved, which at first is nothing.
+pub fn Node.start(
+  district: Size,
+  members: District,
+  district_count: Size,
+  journal: Journal,
+) -> Node {
+  // Receipts aren't saved, so every notice that the journal leads to has to go out again.
+  var ledger = Ledger.new(district, members), unconfirmed = Set<Notice>()
+  for notice in journal.notices {
+    if ledger.receive(notice) is some(next) and next.kind is :rejection { unconfirmed.add(next) }
+  }
+
+  unconfirmed.extend(ledger.current_applications())
+  balances = List<Int?>.filled(district_count, none)
+  Node { ledger, unconfirmed, balances, is_closed: journal.is_closed }
+}
+
+// This changes only the node's memory. Its answers wait for the next `commit`.
+pub fn Node.receive(edit self, from: Size, message: Message) {
+  match message {
+    :notice(notice) => {
+      if not @ledger.has_received(notice) {
+        @unsaved.push(notice)
+        if @ledger.receive(notice) is some(next) {
+          @unconfirmed.add(next)
+          @send(next.recipient(), :notice(next))
+        }
+      }
+
+      @send(from, :receipt(notice))
+    }
+    :receipt(notice) => { @unconfirmed.swap_remove(notice) }
+    :question => @send(from, :balance(@ledger.balance))
+    :balance(balance) => @balances[from] = min(balance, @balances[from] else balance)
+  }
+}
+
+// Asks again for all that the node is waiting for. Call it after a start, and then on a timer.
+pub fn Node.retry(edit self) {
+  if @is_closed { return }
+  from = @ledger.district
+  for notice in @unconfirmed {
+    @outbox.push(Envelope { from, to: notice.recipient(), message: :notice(notice) })
+  }
+
+  for to in 0..@balances.size {
+    if to != from { @outbox.push(Envelope { from, to, message: :question }) }
+  }
+}
+
+// Saves what the node has learned, and only then hands over its messages. They have no other way
+// out.
+pub fn Node.commit(edit self, edit journal: Journal) -> List<Envelope> {
+  journal.notices.append(replace(edit @unsaved, []))
+  @balances[@ledger.district] = @ledger.balance
+  if nobody_is_looking(@balances) {
+    journal.is_closed = true
+    @is_closed = true
+  }
+
+  replace(edit @outbox, [])
+}
+
+// The school of each of this district's applicants, once the offers are final.
+pub fn Node.final_offers(self) -> List<SchoolId?>? {
+  if not @is_closed { return none }
+  @ledger.searches.map(search => search.current())
+}
+
+fn Node.send(edit self, to: Size, message: Message) {
+  @outbox.push(Envelope { from: @ledger.district, to, message })
+}
+
+fn nobody_is_looking(balances: [Int?]) -> Bool {
+  var total = 0
+  for balance in balances { total += (balance else return false) }
+  total == 0
+}
