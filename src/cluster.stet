@@ -1,0 +1,74 @@
+// Every district's node and disk, and the packets between them. Its methods are all the things that
+// can happen, and its caller chooses their order.
+import ./market { ApplicantId, Market, Placement, SchoolId }
+import ./node { Envelope, Journal, Node }
+
+// `node` is none from a crash until the restart.
+pub data Server { journal: Journal = Journal {}, node: Node? = none }
+
+pub type Cluster {
+  pub readonly market: Market,
+  pub readonly servers: List<Server>,
+  pub readonly packets: Map<Int, Envelope> = Map(),
+  pub readonly sent_count: Int = 0,  // Packets are numbered from 0, in the order they were sent.
+}
+
+// No node is running yet.
+pub fn Cluster.new(take market: Market) -> Cluster {
+  servers = market.districts.map(_ => Server {})
+  Cluster { market, servers }
+}
+
+// Starts a district's node. It gets its own part of the market and its own journal, and no more.
+pub fn Cluster.start(edit self, district: Size) {
+  edit server = @servers[district]
+  members = @market.districts[district]
+  server.node = Node.start(district, members, @market.districts.size, server.journal)
+}
+
+// Stops a node, which loses its memory. If it was in the middle of a save, then the first
+// `written` of its unsaved notices have reached the disk.
+pub fn Cluster.crash(edit self, district: Size, written: Size) {
+  edit server = @servers[district]
+  node = server.node.take() else return
+  server.journal.notices.extend(node.unsaved.first_items(written))
+}
+
+// Hands a packet to its node, if that's running. It can be delivered again until it's discarded.
+pub fn Cluster.deliver(edit self, packet: Int) {
+  envelope = @packets.get(packet) else panic("only a packet on the network can be delivered")
+  if edit @servers[envelope.to].node is some(node) { node.receive(envelope.from, envelope.message) }
+}
+
+pub fn Cluster.discard(edit self, packet: Int) { _ = @packets.swap_remove(packet) }
+
+pub fn Cluster.retry(edit self, district: Size) {
+  if edit @servers[district].node is some(node) { node.retry() }
+}
+
+// Has a node save its work, and puts its messages on the network.
+pub fn Cluster.commit(edit self, district: Size) {
+  edit server = @servers[district]
+  edit node = server.node else return
+  for envelope in node.commit(edit server.journal) {
+    @packets[@sent_count] = envelope
+    @sent_count += 1
+  }
+}
+
+// A district's offers, if its node is running and has made them final.
+pub fn Cluster.final_offers(self, district: Size) -> List<SchoolId?>? {
+  (try @servers[district].node).final_offers()
+}
+
+// The result, once every district has final offers.
+pub fn Cluster.placement(self) -> Placement? {
+  var placement: Placement = []
+  for district in 0..@servers.size { placement.push(try @final_offers(district)) }
+  placement
+}
+
+// Those who hold a seat at this school, tentatively or not, if its node is running.
+pub fn Cluster.roster(self, school: SchoolId) -> List<ApplicantId>? {
+  (try @servers[school.district].node).ledger.intakes[school.number].roster()
+}
