@@ -19,6 +19,8 @@ pub fn Cluster.new(take market: Market) -> Cluster {
   Cluster { market, servers }
 }
 
+pub fn Cluster.is_running(self, district: Size) -> Bool { @servers[district].node is not none }
+
 // Starts a district's node. It gets its own part of the market and its own journal, and no more.
 pub fn Cluster.start(edit self, district: Size) {
   edit server = @servers[district]

@@ -1,0 +1,205 @@
+// Runs a cluster in simulated time, on a network and on machines that fail. Every choice comes from
+// one seeded generator, so a run can be replayed from its seed.
+import random
+import ./cluster { Cluster }
+import ./market { Market, Placement }
+import ./node { Envelope }
+
+pub type Percent = Int where 0 <= it <= 100
+pub type Delay = u32 where it >= 1
+
+pub data Faults {
+  loss: Percent = 20,     // percent of packets that are lost
+  repeat: Percent = 20,   // percent of arriving packets that come again later
+  crash: Percent = 5,     // percent of a node's turns that end in a crash
+  delay: Delay = 5,       // the most ticks that a packet takes
+  calm_after: u32 = 500,  // the tick at which losses, repeats and crashes stop
+}
+
+// A packet is `missed` if it arrives while its node is down.
+pub type Fate = sent | lost | delivered | missed | repeated
+
+pub type Event =
+  | started(district: Size)
+  | saved(district: Size, count: Size)
+  | crashed(district: Size, written: Size, unsaved: Size)
+  | closed(district: Size)
+  | packet(Fate, number: Int, Envelope)
+
+pub data Counts { sent: Int = 0, lost: Int = 0, repeated: Int = 0, crashes: Int = 0 }
+
+// `placement` is none if the round didn't end, which would be a bug in the nodes' rules.
+pub data Outcome { placement: Placement?, last_closed_at: Int, counts: Counts }
+
+// A node's `turn` is when it saves and sends, one tick after it has been given something to do.
+type Task =
+  | start(district: Size)
+  | timer(district: Size)
+  | turn(district: Size)
+  | arrive(packet: Int)
+
+// `order` breaks ties, so that a replay doesn't depend on how the heap does.
+data Appointment { time: Int, order: Int, task: Task }
+
+type Simulation {
+  cluster: Cluster,
+  faults: Faults,
+  rng: random.Rng,
+  now: Int = 0,
+  agenda: Heap<Appointment> = Heap(),
+  appointment_count: Int = 0,
+  has_turn_coming: List<Bool>,
+  events: List<Event> = [],  // those of the current task
+  last_closed_at: Int = 0,
+  counts: Counts = Counts {},
+}
+
+// Runs a round until the network falls silent. `watch` is given each event, with its tick and the
+// cluster as it then stands.
+pub fn run(market: Market, faults: Faults, seed: Int, watch: fn(Int, Event, Cluster)) -> Outcome {
+  has_turn_coming = market.districts.map(_ => false)
+  var simulation = Simulation {
+    cluster: Cluster(market),
+    faults,
+    rng: random.new(seed),
+    has_turn_coming,
+  }
+
+  for district in 0..market.districts.size {
+    simulation.schedule(0, :start(district))
+    simulation.schedule(faults.retry_period(), :timer(district))
+  }
+
+  deadline = faults.deadline(market)
+  while simulation.agenda.pop(comes_first) is some(next) and next.time <= deadline {
+    simulation.now = next.time
+    simulation.perform(next.task)
+    for event in simulation.events { watch(next.time, event, simulation.cluster) }
+    simulation.events.clear()
+  }
+
+  Outcome {
+    placement: simulation.cluster.placement(),
+    last_closed_at: simulation.last_closed_at,
+    counts: simulation.counts,
+  }
+}
+
+// A little longer than a packet and its answer can take.
+fn Faults.retry_period(self) -> Int { 2 * Int(@delay) + 3 }
+
+// The most that a node stays down, or that a repeat is held back. It spans several retries, so that
+// repeats are really stale.
+fn Faults.longest_absence(self) -> Int { 4 * @retry_period() }
+
+// A round that's still open at this tick is stuck. Once all is calm and every node is back, each
+// retry period gets at least one new notice saved, and a choice leads to at most two notices.
+fn Faults.deadline(self, market: Market) -> Int {
+  choices = market.districts.sum(d => d.applicants.sum(applicant => applicant.choices.order.size))
+  Int(@calm_after) + @longest_absence() + (2 * choices + 4) * @retry_period()
+}
+
+fn comes_first(a: Appointment, b: Appointment) -> Bool { (a.time, a.order) < (b.time, b.order) }
+
+fn Simulation.schedule(edit self, wait: Int, task: Task) {
+  @agenda.push(Appointment { time: @now + wait, order: @appointment_count, task }, comes_first)
+  @appointment_count += 1
+}
+
+fn Simulation.schedule_within(edit self, most: Int, task: Task) {
+  wait = @rng.between(1, most)
+  @schedule(wait, task)
+}
+
+fn Simulation.strikes(edit self, chance: Percent) -> Bool {
+  @now < @faults.calm_after and @rng.below(100) < chance
+}
+
+fn Simulation.perform(edit self, task: Task) {
+  match task {
+    :start(district) => {
+      @cluster.start(district)
+      @events.push(:started(district))
+      @retry(district)
+    }
+    :timer(district) => if not @cluster.servers[district].journal.is_closed {
+      @retry(district)
+      @schedule(@faults.retry_period(), :timer(district))
+    }
+    :turn(district) => {
+      @has_turn_coming[district] = false
+      if @strikes(@faults.crash) { @crash(district) } else { @commit(district) }
+    }
+    :arrive(packet) => @arrive(packet)
+  }
+}
+
+fn Simulation.retry(edit self, district: Size) {
+  @cluster.retry(district)
+  @give_turn(district)
+}
+
+fn Simulation.give_turn(edit self, district: Size) {
+  if @has_turn_coming[district] or not @cluster.is_running(district) { return }
+  @has_turn_coming[district] = true
+  @schedule(1, :turn(district))
+}
+
+fn Simulation.unsaved_count(self, district: Size) -> Size {
+  node = @cluster.servers[district].node else panic("only a running node gets a turn")
+  node.unsaved.size
+}
+
+// The crash comes before, during or just after the save, and before anything is sent.
+fn Simulation.crash(edit self, district: Size) {
+  unsaved = @unsaved_count(district)
+  written = @rng.between(0, unsaved)
+  @cluster.crash(district, written)
+  @events.push(:crashed(district, written, unsaved))
+  @counts.crashes += 1
+  @schedule_within(@faults.longest_absence(), :start(district))
+}
+
+fn Simulation.commit(edit self, district: Size) {
+  unsaved = @unsaved_count(district)
+  was_closed = @cluster.servers[district].journal.is_closed
+  first_packet = @cluster.sent_count
+  @cluster.commit(district)
+  if unsaved > 0 { @events.push(:saved(district, unsaved)) }
+  if @cluster.servers[district].journal.is_closed and not was_closed {
+    @events.push(:closed(district))
+    @last_closed_at = @now
+  }
+
+  for packet in first_packet..@cluster.sent_count { @launch(packet) }
+}
+
+fn Simulation.launch(edit self, packet: Int) {
+  @note(:sent, packet)
+  @counts.sent += 1
+  if @strikes(@faults.loss) {
+    @note(:lost, packet)
+    @counts.lost += 1
+    @cluster.discard(packet)
+  } else {
+    @schedule_within(@faults.delay, :arrive(packet))
+  }
+}
+
+fn Simulation.arrive(edit self, packet: Int) {
+  district = @cluster.packets[packet].to
+  @note(if @cluster.is_running(district) { :delivered } else { :missed }, packet)
+  @cluster.deliver(packet)
+  @give_turn(district)
+  if @strikes(@faults.repeat) {
+    @note(:repeated, packet)
+    @counts.repeated += 1
+    @schedule_within(@faults.longest_absence(), :arrive(packet))
+  } else {
+    @cluster.discard(packet)
+  }
+}
+
+fn Simulation.note(edit self, fate: Fate, packet: Int) {
+  @events.push(:packet(fate, packet, @cluster.packets[packet]))
+}
