@@ -6,13 +6,21 @@ import ./market { Market }
 import ./market_file
 import ./one_machine
 import ./report
+import ./simulation { Faults }
 
 // Matches applicants to schools across districts, by deferred acceptance.
 type Command =
-  | solve(market: cli.File)  // print the placement that one machine computes
+  | run(market: cli.File, Faults, Run)  // simulate a round, and print its placement
+  | solve(market: cli.File)             // print the placement that one machine computes
+
+data Run {
+  seed: Int = 1,  // the same seed and options replay the same run
+  trace: Bool,    // first print each packet, save and crash
+}
 
 Command is cli.Cli
 
+const wrong_result: u8 = 1
 const bad_input: u8 = 2
 const lost_output: u8 = 3
 
@@ -31,8 +39,27 @@ fn print(text: Str) {
   }
 }
 
+fn run(market: Market, faults: Faults, options: Run) {
+  outcome = simulation.run(market, faults, options.seed, (tick, event, _) => {
+    if options.trace { Console.print(report.event(market, tick, event)) }
+  })
+
+  placement = outcome.placement else fail wrong(options.seed, "the round never ended")
+  print(report.placement(market, placement))
+  if placement != one_machine.solve(market) {
+    fail wrong(options.seed, "the placement differs from one machine's")
+  }
+
+  io.print_error(report.summary(options.seed, outcome))
+}
+
+fn wrong(seed: Int, problem: Str) -> Failure {
+  Failure { exit_code: wrong_result, message: "seed {seed}: {problem}" }
+}
+
 fn execute(command: Command) {
   match command {
+    :run(file, faults, options) => run(load(file), faults, options)
     :solve(file) => {
       market = load(file)
       print(report.placement(market, one_machine.solve(market)))

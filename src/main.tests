@@ -15,6 +15,39 @@ test "solve prints each applicant's school" with scenarios {
   })
 }
 
+test "run prints the same placement, and says what it went through" with scenarios {
+  with_tool(() => {
+    expect run_command("run valley") == CommandResult {
+      stdout: valley_placement,
+      stderr: "seed 1: final by tick 178, and the same as on one machine "
+        + "(packets 250, lost 49, repeated 44, crashes 8)\n",
+    }
+
+    calm = run_command("run valley --calm-after 0")
+    expect calm.stdout == valley_placement
+    expect calm.stderr.ends_with("lost 0, repeated 0, crashes 0)\n")
+  })
+}
+
+test "a trace tells the story of a run, and its seed replays it" with scenarios {
+  with_tool(() => {
+    story = run_command("run valley --trace").stdout
+    expect story.starts_with("    0 north starts\n") and story.ends_with(valley_placement)
+    expect story.contains("    1 #9 lost west > south: fay applies to ash\n")
+    expect story.contains("   12 #19 delivered south > south: elm rejects cy\n")
+    expect story.count("makes its offers final") == 3
+    expect run_command("run valley --trace --seed 1").stdout == story
+    expect run_command("run valley --trace --seed 2").stdout != story
+  })
+}
+
+test "an option that's out of range is refused" with scenarios {
+  with_tool(() => {
+    result = run_command("run valley {each("--loss 101", "--crash -1", "--delay 0")}")
+    expect result.exit_code == 2 and result.stdout == ""
+  })
+}
+
 test "a market that can't be read is reported" with scenarios {
   with_tool(() => {
     expect run_command("solve typo")

@@ -1,5 +1,8 @@
 // Puts results into words.
 import ./market { Market, Placement }
+import ./node { Message }
+import ./notice { Notice }
+import ./simulation { Event, Outcome }
 
 // One line for each applicant, in the order of the market's file.
 pub fn placement(market: Market, seats: Placement) -> Text {
@@ -14,4 +17,47 @@ pub fn placement(market: Market, seats: Placement) -> Text {
   }
 
   text
+}
+
+// Describes a run whose placement was found to be right.
+pub fn summary(seed: Int, outcome: Outcome) -> Text {
+  counts = outcome.counts
+  "seed {seed}: final by tick {outcome.last_closed_at}, and the same as on one machine "
+    + "(packets {counts.sent}, lost {counts.lost}, repeated {counts.repeated}, crashes {counts.crashes})"
+}
+
+// One line of a trace.
+pub fn event(market: Market, tick: Int, happened: Event) -> Text {
+  description = match happened {
+    :started(district) => "{market.districts[district].name} starts"
+    :saved(district, count) =>
+      "{market.districts[district].name} saves {count.with_noun("notice", "notices")}"
+    :crashed(district, written, unsaved) =>
+      "{market.districts[district].name} crashes, having saved {written} of {unsaved} new notices"
+    :closed(district) => "{market.districts[district].name} makes its offers final"
+    :packet(fate, number, envelope) => {
+      route = "{market.districts[envelope.from].name} > {market.districts[envelope.to].name}"
+      "#{number} {fate.name} {route}: {message_text(market, envelope.message)}"
+    }
+  }
+
+  "{"{tick}".pad_start(5)} {description}"
+}
+
+fn message_text(market: Market, message: Message) -> Text {
+  match message {
+    :notice(notice) => notice_text(market, notice)
+    :receipt(notice) => "receipt for ({notice_text(market, notice)})"
+    :question => "what's your balance?"
+    :balance(balance) => "my balance is {balance}"
+  }
+}
+
+fn notice_text(market: Market, notice: Notice) -> Text {
+  applicant = market.applicant(notice.applicant).name
+  school = market.school(notice.school).name
+  match notice.kind {
+    :application => "{applicant} applies to {school}"
+    :rejection => "{school} rejects {applicant}"
+  }
 }

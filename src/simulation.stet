@@ -1,5 +1,6 @@
 // Runs a cluster in simulated time, on a network and on machines that fail. Every choice comes from
 // one seeded generator, so a run can be replayed from its seed.
+import cli
 import random
 import ./cluster { Cluster }
 import ./market { Market, Placement }
@@ -15,6 +16,8 @@ pub data Faults {
   delay: Delay = 5,       // the most ticks that a packet takes
   calm_after: u32 = 500,  // the tick at which losses, repeats and crashes stop
 }
+
+pub Faults is cli.Cli
 
 // A packet is `missed` if it arrives while its node is down.
 pub type Fate = sent | lost | delivered | missed | repeated

@@ -6,6 +6,8 @@ valley=$(dirname "$0")/../examples/valley.txt
 printf 'ann: oak\nbo: elm\ncy: oak\ndee: ash\neve: pine\nfay: no seat\n' > expected
 "$PROGRAM" solve "$valley" > solved
 diff expected solved
+"$PROGRAM" run "$valley" --seed 7 --loss 50 --crash 20 > simulated
+diff expected simulated
 
 code=0
 "$PROGRAM" solve missing 2> err || code=$?
