@@ -2,21 +2,28 @@
 import cli
 import io
 import system
-import ./market { Market }
+import ./market { Market, Placement }
 import ./market_file
 import ./one_machine
 import ./report
-import ./simulation { Faults }
+import ./simulation { Faults, Outcome }
 
 // Matches applicants to schools across districts, by deferred acceptance.
 type Command =
-  | run(market: cli.File, Faults, Run)  // simulate a round, and print its placement
-  | solve(market: cli.File)             // print the placement that one machine computes
+  | run(market: cli.File, Faults, Run)      // simulate a round, and print its placement
+  | sweep(market: cli.File, Faults, Sweep)  // simulate many seeds, and check each result
+  | solve(market: cli.File)                 // print the placement that one machine computes
 
 data Run {
   seed: Int = 1,  // the same seed and options replay the same run
   trace: Bool,    // first print each packet, save and crash
 }
+
+data Sweep {
+  runs: RunCount = 100,  // try the seeds from 1 to N
+}
+
+type RunCount = Int where it >= 1
 
 Command is cli.Cli
 
@@ -44,22 +51,34 @@ fn run(market: Market, faults: Faults, options: Run) {
     if options.trace { Console.print(report.event(market, tick, event)) }
   })
 
-  placement = outcome.placement else fail wrong(options.seed, "the round never ended")
-  print(report.placement(market, placement))
-  if placement != one_machine.solve(market) {
-    fail wrong(options.seed, "the placement differs from one machine's")
-  }
-
+  if outcome.placement is some(placement) { print(report.placement(market, placement)) }
+  check(options.seed, outcome, one_machine.solve(market))
   io.print_error(report.summary(options.seed, outcome))
 }
 
-fn wrong(seed: Int, problem: Str) -> Failure {
-  Failure { exit_code: wrong_result, message: "seed {seed}: {problem}" }
+fn sweep(market: Market, faults: Faults, options: Sweep) {
+  expected = one_machine.solve(market)
+  for seed in 1..=options.runs {
+    outcome = simulation.run(market, faults, seed, (_, _, _) => {})
+    check(seed, outcome, expected)
+    print("{report.summary(seed, outcome)}\n")
+  }
+}
+
+fn check(seed: Int, outcome: Outcome, expected: Placement) {
+  problem = match outcome.placement {
+    some(placement) if placement == expected => return
+    some(_) => "the placement differs from one machine's"
+    none => "the round never ended"
+  }
+
+  fail Failure { exit_code: wrong_result, message: "seed {seed}: {problem}" }
 }
 
 fn execute(command: Command) {
   match command {
     :run(file, faults, options) => run(load(file), faults, options)
+    :sweep(file, faults, options) => sweep(load(file), faults, options)
     :solve(file) => {
       market = load(file)
       print(report.placement(market, one_machine.solve(market)))

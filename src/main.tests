@@ -41,6 +41,34 @@ test "a trace tells the story of a run, and its seed replays it" with scenarios 
   })
 }
 
+test "run replays each seed of a sweep" with scenarios {
+  with_tool(() => {
+    var replays = ""
+    for seed in 1..=3 {
+      replays.add(run_command("run valley --loss 40 --seed {seed}").stderr)
+    }
+
+    expect run_command("sweep valley --loss 40 --runs 3") == CommandResult { stdout: replays }
+  })
+}
+
+// The nodes never produce these outcomes, so they're made by hand.
+test "a wrong placement or a stuck round is reported with its seed" {
+  right: Placement = [[none]]
+  stuck = Outcome { placement: none, last_closed_at: 0, counts: simulation.Counts {} }
+  wrong = Outcome { ..stuck, placement: List<List<market.SchoolId?>>() }
+  expect check(4, Outcome { ..stuck, placement: right }, right) succeeds
+  expect check(4, stuck, right) fails Failure {
+    exit_code: 1,
+    message: "seed 4: the round never ended",
+  }
+
+  expect check(4, wrong, right) fails Failure {
+    exit_code: 1,
+    message: "seed 4: the placement differs from one machine's",
+  }
+}
+
 test "an option that's out of range is refused" with scenarios {
   with_tool(() => {
     result = run_command("run valley {each("--loss 101", "--crash -1", "--delay 0")}")
