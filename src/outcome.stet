@@ -1,0 +1,160 @@
+// Where a lawful history leaves each applicant. Only claims use this module.
+import ./history {
+  application_count, has_room, holds, is_due, is_lawful, rejections_are_forced, saved_is_due,
+}
+import ./market { ApplicantId, Market, Placement, SchoolId }
+import ./notice { Notice, application, rejection }
+import ./stability {
+  choices_of, is_acceptable, is_applicant_optimal, is_stable, prefers, pupil_count, ranking_of,
+  seat_of, seats_of, would_both_rather,
+}
+
+// The applicant's favorite among the schools that haven't rejected them.
+pub spec fn current_choice(market: Market, history: [Notice], applicant: ApplicantId) -> SchoolId? {
+  choices = choices_of(market, applicant)
+  position =
+    choices.find_where(school => not history.has(rejection(applicant, school))) else return none
+  choices[position]
+}
+
+// Everyone holds a seat at their current choice, or has run out of choices.
+pub spec fn is_settled(market: Market, history: [Notice]) -> Bool {
+  every applicant: ApplicantId {
+    if current_choice(market, history, applicant) is some(school) {
+      holds(market, history, applicant, school)
+    }
+  }
+}
+
+// So nobody holds two seats.
+pub proof fn holds_only_current_choice(
+  market: Market,
+  history: [Notice],
+  applicant: ApplicantId,
+  school: SchoolId,
+) {
+  require is_lawful(market, history), holds(market, history, applicant, school)
+  claim current_choice(market, history, applicant) == school
+
+  saved_is_due(market, history, application(applicant, school))
+  if history.has(rejection(applicant, school)) {
+    saved_is_due(market, history, rejection(applicant, school))
+  }
+}
+
+// A school holds as many as it has seats for, out of the ranked applicants who have applied.
+pub proof fn holds_all_that_fit(market: Market, history: [Notice], school: SchoolId, end: Int) {
+  require 0 <= end <= ranking_of(market, school).size
+  claim ranking_of(market, school)[..end]
+      .count(applicant => holds(market, history, applicant, school))
+    == min(
+      seats_of(market, school),
+      application_count(history, ranking_of(market, school)[..end], school),
+    )
+  decreases end
+
+  if end > 0 {
+    ranking = ranking_of(market, school)
+    holds_all_that_fit(market, history, school, end - 1)
+    prove ranking.find(ranking[end - 1]) == end - 1
+    prove ranking[..end] == ranking[..end - 1] + [ranking[end - 1]]
+  }
+}
+
+// Once all is settled, any notice that could still turn up is one that has been acted on already.
+pub proof fn nothing_is_pending(market: Market, history: [Notice], notice: Notice) {
+  require is_lawful(market, history), is_settled(market, history), is_due(market, history, notice)
+  claim history.has(notice)
+
+  (applicant, school) = (notice.applicant, notice.school)
+  if history.has(rejection(applicant, school)) {
+    saved_is_due(market, history, rejection(applicant, school))
+  } else {
+    if notice.kind is :rejection {
+      saved_is_due(market, history, application(applicant, school))
+    }
+
+    prove current_choice(market, history, applicant) == school
+  }
+}
+
+pub proof fn settled_is_optimal(market: Market, history: [Notice], placement: Placement) {
+  require is_lawful(market, history), is_settled(market, history)
+  require every applicant: ApplicantId {
+    seat_of(placement, applicant) == current_choice(market, history, applicant)
+  }
+
+  claim is_applicant_optimal(market, placement)
+
+  settled_is_stable(market, history, placement)
+  prove every other: Placement {
+    if is_stable(market, other) {
+      every applicant: ApplicantId {
+        not prefers(market, applicant, seat_of(other, applicant), seat_of(placement, applicant))
+      }
+    }
+  } by {
+    rejections_are_forced(market, history, other)
+  }
+}
+
+proof fn settled_is_stable(market: Market, history: [Notice], placement: Placement) {
+  require is_lawful(market, history), is_settled(market, history)
+  require every applicant: ApplicantId {
+    seat_of(placement, applicant) == current_choice(market, history, applicant)
+  }
+
+  claim is_stable(market, placement)
+
+  prove every applicant: ApplicantId {
+    every school: SchoolId {
+      (seat_of(placement, applicant) == school) == holds(market, history, applicant, school)
+    }
+  } by {
+    if holds(market, history, applicant, school) {
+      holds_only_current_choice(market, history, applicant, school)
+    }
+  }
+
+  prove every school: SchoolId {
+    pupil_count(market, placement, school) == min(
+      seats_of(market, school),
+      application_count(history, ranking_of(market, school), school),
+    )
+  } by {
+    ranking = ranking_of(market, school)
+    holds_all_that_fit(market, history, school, ranking.size)
+    count_same(
+      ranking,
+      a => seat_of(placement, a) == school,
+      a => holds(market, history, a, school),
+    )
+  }
+
+  prove every applicant: ApplicantId {
+    every school: SchoolId { not would_both_rather(market, placement, applicant, school) }
+  } by {
+    if prefers(market, applicant, school, seat_of(placement, applicant)) {
+      saved_is_due(market, history, rejection(applicant, school))
+      no_room_further_down(market, history, applicant, school)
+    }
+  }
+}
+
+// A school with no room for someone whom it ranked is full, and has no room for anyone below them.
+proof fn no_room_further_down(
+  market: Market,
+  history: [Notice],
+  applicant: ApplicantId,
+  school: SchoolId,
+) {
+  require not has_room(market, history, applicant, school)
+
+  spec ranking = ranking_of(market, school)
+  claim if ranking.find(applicant) is some(rank) {
+    application_count(history, ranking, school) >= seats_of(market, school)
+      and every lower in rank..ranking.size {
+        not has_room(market, history, ranking[lower], school)
+      }
+  }
+}
