@@ -27,6 +27,22 @@ pub type Node {
   pub readonly balances: List<Int?>,  // the lowest that each district has reported
   pub readonly is_closed: Bool,
 }
+  claim every notice in @unconfirmed { @ledger.has_issued(notice) }
+  claim every envelope in @outbox { is_backed_by(envelope, @ledger) }
+
+// The ledger bears out what this envelope says. Receipts and questions can't affect the result.
+pub spec fn is_backed_by(envelope: Envelope, ledger: Ledger) -> Bool {
+  envelope.from == ledger.district and match envelope.message {
+    :notice(notice) => ledger.has_issued(notice)
+    :balance(balance) => balance >= ledger.balance
+    :receipt(_) | :question => true
+  }
+}
+
+pub spec fn add_up_to_zero(balances: [Int?]) -> Bool {
+  (every balance in balances { balance is not none })
+    and balances.sum(balance => balance else 0) == 0
+}
 
 // Starts a node from what it has saved, which at first is nothing.
 pub fn Node.start(
@@ -35,9 +51,25 @@ pub fn Node.start(
   district_count: Size,
   journal: Journal,
 ) -> Node {
+  claim result.ledger.district == district and result.ledger.is_about(members)
+  claim every notice: Notice {
+    result.ledger.has_received(notice) == journal.notices.has(notice)
+  }
+
+  claim result.unsaved.is_empty() and result.is_closed == journal.is_closed
+  claim result.balances.size == district_count
+    and every balance in result.balances { balance is none }
+
   // Receipts aren't saved, so every notice that the journal leads to has to go out again.
   var ledger = Ledger.new(district, members), unconfirmed = Set<Notice>()
-  for notice in journal.notices {
+  for at, notice in journal.notices {
+    invariant ledger.district == district and ledger.is_about(members)
+    invariant every other: Notice {
+      ledger.has_received(other) == journal.notices[..at].has(other)
+    }
+
+    invariant every other in unconfirmed { ledger.has_issued(other) }
+
     if ledger.receive(notice) is some(next) and next.kind is :rejection { unconfirmed.add(next) }
   }
 
@@ -48,6 +80,28 @@ pub fn Node.start(
 
 // This changes only the node's memory. Its answers wait for the next `commit`.
 pub fn Node.receive(edit self, from: Size, message: Message) {
+  claim @ledger.district == old @ledger.district and @is_closed == old @is_closed
+  claim every members: District {
+    if (old @ledger).is_about(members) { @ledger.is_about(members) }
+  }
+
+  claim every notice: Notice {
+    @ledger.has_received(notice)
+      == (message == :notice(notice) or (old @ledger).has_received(notice))
+  }
+
+  claim @unsaved
+    == if message is :notice(notice) and not (old @ledger).has_received(notice) {
+      old @unsaved + [notice]
+    } else {
+      old @unsaved
+    }
+
+  claim @balances == old @balances
+    or (message is :balance(balance)
+      and from < @balances.size
+      and @balances == (old @balances).with_item_at(from, balance))
+
   match message {
     :notice(notice) => {
       if not @ledger.has_received(notice) {
@@ -68,6 +122,8 @@ pub fn Node.receive(edit self, from: Size, message: Message) {
 
 // Asks again for all that the node is waiting for. Call it after a start, and then on a timer.
 pub fn Node.retry(edit self) {
+  claim identical(self, Node { ..old self, outbox: @outbox })
+
   if @is_closed { return }
   from = @ledger.district
   for notice in @unconfirmed {
@@ -82,6 +138,14 @@ pub fn Node.retry(edit self) {
 // Saves what the node has learned, and only then hands over its messages. They have no other way
 // out.
 pub fn Node.commit(edit self, edit journal: Journal) -> List<Envelope> {
+  claim journal.notices == old journal.notices + old @unsaved and @unsaved.is_empty()
+  claim identical(@ledger, old @ledger)
+    and every envelope in result { is_backed_by(envelope, @ledger) }
+  claim @ledger.district < @balances.size
+    and @balances == (old @balances).with_item_at(@ledger.district, @ledger.balance)
+  claim @is_closed == (old @is_closed or add_up_to_zero(@balances))
+  claim journal.is_closed == (old journal.is_closed or add_up_to_zero(@balances))
+
   journal.notices.append(replace(edit @unsaved, []))
   @balances[@ledger.district] = @ledger.balance
   if nobody_is_looking(@balances) {
@@ -99,10 +163,14 @@ pub fn Node.final_offers(self) -> List<SchoolId?>? {
 }
 
 fn Node.send(edit self, to: Size, message: Message) {
+  proved require is_backed_by(Envelope { from: @ledger.district, to, message }, @ledger)
+
   @outbox.push(Envelope { from: @ledger.district, to, message })
 }
 
 fn nobody_is_looking(balances: [Int?]) -> Bool {
+  claim result == add_up_to_zero(balances)
+
   var total = 0
   for balance in balances { total += (balance else return false) }
   total == 0
