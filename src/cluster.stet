@@ -1,7 +1,18 @@
 // Every district's node and disk, and the packets between them. Its methods are all the things that
 // can happen, and its caller chooses their order.
+part cluster_proof
+
+import ./agreement {
+  balance_is_not_too_low, choices_agree, held_is_current, is_ledger_of, is_saved, is_up_to_date,
+  issued_is_due,
+}
+import ./balances {
+  balance_never_rises, balance_of, is_over, over_is_settled, total_balance, total_never_rises,
+}
+import ./history { is_due, is_lawful, is_within, saved_is_due, stays_due, stays_lawful }
 import ./market { ApplicantId, Market, Placement, SchoolId }
-import ./node { Envelope, Journal, Node }
+import ./node { Envelope, Journal, Node, add_up_to_zero, is_backed_by }
+import ./notice { Notice }
 
 // `node` is none from a crash until the restart.
 pub data Server { journal: Journal = Journal {}, node: Node? = none }
@@ -11,7 +22,11 @@ pub type Cluster {
   pub readonly servers: List<Server>,
   pub readonly packets: Map<Int, Envelope> = Map(),
   pub readonly sent_count: Int = 0,  // Packets are numbered from 0, in the order they were sent.
+  history: ProofOnly<List<Notice>> = proof_only([]),  // what the journals hold, in the order saved
 }
+  claim @servers.size == @market.districts.size and is_lawful(@market, @history)
+  claim every district, server in @servers { is_sound(@market, @history, district, server) }
+  claim every _, envelope in @packets { is_truthful(@market, @history, envelope) }
 
 // No node is running yet.
 pub fn Cluster.new(take market: Market) -> Cluster {
@@ -33,7 +48,10 @@ pub fn Cluster.start(edit self, district: Size) {
 pub fn Cluster.crash(edit self, district: Size, written: Size) {
   edit server = @servers[district]
   node = server.node.take() else return
-  server.journal.notices.extend(node.unsaved.first_items(written))
+  saved = node.unsaved.first_items(written)
+  server.journal.notices.extend(saved)
+  proof saving_disturbs_nothing(old self, district, saved)
+  @history = proof_only(@history + saved)
 }
 
 // Hands a packet to its node, if that's running. It can be delivered again until it's discarded.
@@ -52,7 +70,17 @@ pub fn Cluster.retry(edit self, district: Size) {
 pub fn Cluster.commit(edit self, district: Size) {
   edit server = @servers[district]
   edit node = server.node else return
-  for envelope in node.commit(edit server.journal) {
+  spec later = @history + node.unsaved
+  proof saving_disturbs_nothing(old self, district, node.unsaved)
+  proof stays_well_informed(@market, @history, later, node)
+  envelopes = node.commit(edit server.journal)
+  @history = proof_only(later)
+  proof may_speak(@market, later, node, envelopes)
+  proof may_close(@market, later, node.balances)
+  prove is_sound(@market, later, district, server)
+  for envelope in envelopes {
+    invariant every _, sent in @packets { is_truthful(@market, @history, sent) }
+
     @packets[@sent_count] = envelope
     @sent_count += 1
   }
