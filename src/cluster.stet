@@ -1,6 +1,6 @@
 // Every district's node and disk, and the packets between them. Its methods are all the things that
 // can happen, and its caller chooses their order.
-part cluster_proof
+part cluster_guarantees, cluster_proof
 
 import ./agreement {
   balance_is_not_too_low, choices_agree, held_is_current, is_ledger_of, is_saved, is_up_to_date,
@@ -12,7 +12,11 @@ import ./balances {
 import ./history { is_due, is_lawful, is_within, saved_is_due, stays_due, stays_lawful }
 import ./market { ApplicantId, Market, Placement, SchoolId }
 import ./node { Envelope, Journal, Node, add_up_to_zero, is_backed_by }
-import ./notice { Notice }
+import ./notice { Notice, application }
+import ./outcome {
+  current_choice, is_settled, nothing_is_pending, settled_is_complete, settled_is_optimal,
+}
+import ./stability { has_school, is_applicant_optimal, seats_of }
 
 // `node` is none from a crash until the restart.
 pub data Server { journal: Journal = Journal {}, node: Node? = none }
@@ -27,6 +31,13 @@ pub type Cluster {
   claim @servers.size == @market.districts.size and is_lawful(@market, @history)
   claim every district, server in @servers { is_sound(@market, @history, district, server) }
   claim every _, envelope in @packets { is_truthful(@market, @history, envelope) }
+  claim every method { (old @history).is_prefix_of(@history) }
+  // No crash or restart reopens a district's round.
+  claim every method {
+    @market == old @market and every district, server in old @servers {
+      not server.journal.is_closed or @servers[district].journal.is_closed
+    }
+  }
 
 // No node is running yet.
 pub fn Cluster.new(take market: Market) -> Cluster {
@@ -88,17 +99,52 @@ pub fn Cluster.commit(edit self, district: Size) {
 
 // A district's offers, if its node is running and has made them final.
 pub fn Cluster.final_offers(self, district: Size) -> List<SchoolId?>? {
+  require district < @servers.size
+  claim (result is not none) == (@is_running(district) and @servers[district].journal.is_closed)
+
+  // Each offer is the applicant's current choice, and nothing anywhere can change that any more.
+  claim if result is some(offers) {
+    is_settled(@market, @history)
+      and offers.size == @market.districts[district].applicants.size
+      and every number, offer in offers {
+        offer == current_choice(@market, @history, ApplicantId { district, number })
+      }
+  }
+
+  proof if @servers[district].journal.is_closed { closed_node_is_current(self, district) }
   (try @servers[district].node).final_offers()
 }
 
 // The result, once every district has final offers.
 pub fn Cluster.placement(self) -> Placement? {
+  claim if result is some(placement) { is_applicant_optimal(@market, placement) }
+  claim (result is not none)
+    == every district in 0..@servers.size { @final_offers(district) is not none }
+  claim if result is some(placement) {
+    every district in 0..@servers.size { placement.get(district) == @final_offers(district) }
+  }
+
   var placement: Placement = []
-  for district in 0..@servers.size { placement.push(try @final_offers(district)) }
+  for district in 0..@servers.size {
+    invariant placement.size == district
+      and every done in 0..district { placement[done] == @final_offers(done) }
+
+    placement.push(try @final_offers(district))
+  }
+
+  proof settled_is_optimal(@market, @history, placement)
   placement
 }
 
 // Those who hold a seat at this school, tentatively or not, if its node is running.
 pub fn Cluster.roster(self, school: SchoolId) -> List<ApplicantId>? {
+  claim if result is some(pupils) { pupils.size <= seats_of(@market, school) }
+
+  // An applicant has only one current choice, so nobody is on two rosters.
+  claim if result is some(pupils) {
+    every pupil in pupils { current_choice(@market, @history, pupil) == school }
+  }
+
+  proof pupils_are_current(self, school)
   (try @servers[school.district].node).ledger.intakes[school.number].roster()
 }

@@ -113,3 +113,60 @@ proof fn may_close(market: Market, history: [Notice], balances: [Int?]) {
     }
   }
 }
+
+// Whatever a node receives after the round is over, it had already saved.
+proof fn closed_node_is_current(cluster: Cluster, district: Size) {
+  require district < cluster.servers.size, cluster.servers[district].journal.is_closed
+  claim is_settled(cluster.market, cluster.history)
+  claim if cluster.servers[district].node is some(node) {
+    every number, search in node.ledger.searches {
+      search.current()
+        == current_choice(cluster.market, cluster.history, ApplicantId { district, number })
+    }
+  }
+
+  (market, history) = (cluster.market, cluster.history)
+  over_is_settled(market, history)
+  if cluster.servers[district].node is some(node) {
+    prove every notice in node.unsaved { history.has(notice) } by {
+      nothing_is_pending(market, history, notice)
+    }
+
+    prove every number, search in node.ledger.searches {
+      search.current() == current_choice(market, history, ApplicantId { district, number })
+    } by {
+      choices_agree(market, history, node.ledger, ApplicantId { district, number })
+    }
+  }
+}
+
+proof fn pupils_are_current(cluster: Cluster, school: SchoolId) {
+  spec market = cluster.market
+  spec history = cluster.history
+  claim if cluster.servers.get(school.district) is some(server)
+      and server.node is some(node)
+      and node.ledger.intakes.get(school.number) is some(intake) {
+    every pupil: ApplicantId {
+      if intake.applied.has(pupil) and intake.has_room_for(pupil) {
+        current_choice(market, history, pupil) == school
+      }
+    }
+  }
+
+  if cluster.servers.get(school.district) is some(server)
+      and server.node is some(node)
+      and node.ledger.intakes.get(school.number) is some(intake) {
+    prove every pupil: ApplicantId {
+      if intake.applied.has(pupil) and intake.has_room_for(pupil) {
+        current_choice(market, history, pupil) == school
+      }
+    } by {
+      prove node.ledger.has_received(application(pupil, school))
+      if history.has(application(pupil, school)) {
+        saved_is_due(market, history, application(pupil, school))
+      }
+
+      held_is_current(market, history, node.ledger, pupil, school)
+    }
+  }
+}

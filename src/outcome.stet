@@ -1,6 +1,7 @@
 // Where a lawful history leaves each applicant. Only claims use this module.
 import ./history {
-  application_count, has_room, holds, is_due, is_lawful, rejections_are_forced, saved_is_due,
+  application_count, has_room, holds, is_due, is_lawful, is_within, stays_due,
+  rejections_are_forced, saved_is_due,
 }
 import ./market { ApplicantId, Market, Placement, SchoolId }
 import ./notice { Notice, application, rejection }
@@ -76,6 +77,24 @@ pub proof fn nothing_is_pending(market: Market, history: [Notice], notice: Notic
 
     prove current_choice(market, history, applicant) == school
   }
+}
+
+// So a lawful history can only go on by repeating itself.
+pub proof fn settled_is_complete(market: Market, history: [Notice], later: [Notice]) {
+  require is_lawful(market, history), is_settled(market, history)
+  require is_lawful(market, later), history.is_prefix_of(later)
+  claim every applicant: ApplicantId {
+    current_choice(market, later, applicant) == current_choice(market, history, applicant)
+  }
+
+  prove every end in 0..=later.size { is_within(later[..end], history) } by {
+    if end > 0 {
+      stays_due(market, later[..end - 1], history, later[end - 1])
+      nothing_is_pending(market, history, later[end - 1])
+    }
+  }
+
+  prove every notice: Notice { later.has(notice) == history.has(notice) }
 }
 
 pub proof fn settled_is_optimal(market: Market, history: [Notice], placement: Placement) {

@@ -1,0 +1,61 @@
+// Rules that hold of a cluster after any events at all. `Cluster.placement` has the claim that the
+// result is the applicant-optimal one, and `Cluster.roster` that no school is overfilled.
+part of cluster
+
+pub proof fn nobody_has_two_seats(
+  cluster: Cluster,
+  applicant: ApplicantId,
+  school: SchoolId,
+  other: SchoolId,
+) {
+  require has_school(cluster.market, school), has_school(cluster.market, other)
+  claim if cluster.roster(school) is some(these) and cluster.roster(other) is some(those) {
+    if these.has(applicant) and those.has(applicant) { school == other }
+  }
+}
+
+// Once any district has closed the round, no application or rejection is news to its recipient,
+// whether it's on the network or some node has yet to send it.
+pub proof fn nothing_can_displace_a_final_offer(cluster: Cluster, district: Size, notice: Notice) {
+  require district < cluster.servers.size, cluster.servers[district].journal.is_closed
+  require (any _, envelope in cluster.packets { envelope.message == :notice(notice) })
+    or any server in cluster.servers {
+      server.node is some(node) and node.ledger.has_issued(notice)
+    }
+
+  // A market that was read from a file only names districts that exist.
+  require notice.recipient() < cluster.servers.size
+  claim cluster.servers[notice.recipient()].journal.notices.has(notice)
+
+  (market, history) = (cluster.market, cluster.history)
+  over_is_settled(market, history)
+  prove every server in cluster.servers {
+    if server.node is some(node) and node.ledger.has_issued(notice) {
+      is_due(market, history, notice)
+    }
+  } by {
+    if server.node is some(node) {
+      prove every unsaved in node.unsaved { history.has(unsaved) } by {
+        nothing_is_pending(market, history, unsaved)
+      }
+
+      issued_is_due(market, history, node.ledger, notice)
+    }
+  }
+
+  nothing_is_pending(market, history, notice)
+}
+
+// Every method keeps the market and only adds to the history, so `later` can be any later state.
+pub proof fn final_offers_never_change(cluster: Cluster, later: Cluster, district: Size) {
+  require later.market == cluster.market, cluster.history.is_prefix_of(later.history)
+  require district < cluster.servers.size
+  claim if cluster.final_offers(district) is some(offers)
+      and later.final_offers(district) is some(later_offers) {
+    later_offers == offers
+  }
+
+  if cluster.final_offers(district) is not none {
+    settled_is_complete(cluster.market, cluster.history, later.history)
+  }
+}
