@@ -89,8 +89,12 @@ pub fn Intake.roster(self) -> List<ApplicantId> {
     result.has(applicant) == (@applied.has(applicant) and @has_room_for(applicant))
   }
 
+  pupils = @ranking.order[..@cutoff].filter(applicant => @applied.has(applicant))
+
+  // Without this step, the search for the first claim's proof is too long.
+  prove pupils.size == @filled
   proof counts_rise(@ranking.order, @applied)
-  @ranking.order[..@cutoff].filter(applicant => @applied.has(applicant))
+  pupils
 }
 
 // A new application counts against just those who are ranked below it.
