@@ -1,7 +1,5 @@
 // How a node's ledger relates to the history of the whole round. Only claims use this module.
-import ./balances {
-  applicants_in, balance_of, filled_count, filled_seats, hopeful_count, schools_in,
-}
+import ./balances { applicants_in, balance_of, filled_seats, schools_in }
 import ./history { application_count, is_due, is_lawful, saved_is_due }
 import ./intake { count_applied }
 import ./ledger { Ledger }
@@ -32,16 +30,8 @@ pub proof fn issued_is_due(market: Market, history: [Notice], ledger: Ledger, no
   claim is_due(market, history, notice)
 
   (applicant, school) = (notice.applicant, notice.school)
-  if notice.kind is :application {
-    search = ledger.searches[applicant.number]
-    prove every i in 0..search.position {
-      history.has(rejection(applicant, search.choices.order[i]))
-    } by {
-      prove ledger.has_received(rejection(applicant, search.choices.order[i]))
-    }
-  } else {
+  if notice.kind is :rejection {
     intake = ledger.intakes[school.number]
-    prove ledger.has_received(application(applicant, school))
     if intake.ranking.order.find(applicant) is some(rank) {
       applications_are_saved(history, ledger, school, intake.ranking.order[..rank])
     }
@@ -59,14 +49,6 @@ proof fn applications_are_saved(
     school.number < ledger.intakes.size
   claim count_applied(applicants, ledger.intakes[school.number].applied)
     <= application_count(history, applicants, school)
-
-  prove every applicant in applicants {
-    if ledger.intakes[school.number].applied.has(applicant) {
-      history.has(application(applicant, school))
-    }
-  } by {
-    prove ledger.has_received(application(applicant, school))
-  }
 }
 
 pub proof fn balance_is_not_too_low(market: Market, history: [Notice], ledger: Ledger) {
@@ -76,25 +58,12 @@ pub proof fn balance_is_not_too_low(market: Market, history: [Notice], ledger: L
   applicants = applicants_in(market, ledger.district)
   prove every i, search in ledger.searches {
     if search.current() is none { current_choice(market, history, applicants[i]) is none }
-  } by {
-    prove every school in search.choices.order {
-      history.has(rejection(applicants[i], school))
-    } by {
-      prove ledger.has_received(rejection(applicants[i], school))
-    }
   }
-
-  prove hopeful_count(market, history, applicants)
-    <= ledger.searches.count(search => search.current() is not none)
 
   schools = schools_in(market, ledger.district)
   prove every i, intake in ledger.intakes {
     intake.filled <= filled_seats(market, history, schools[i])
-  } by {
-    applications_are_saved(history, ledger, schools[i], intake.ranking.order)
   }
-
-  prove ledger.intakes.sum(intake => intake.filled) <= filled_count(market, history, schools)
 }
 
 pub proof fn choices_agree(
@@ -106,13 +75,6 @@ pub proof fn choices_agree(
   require is_ledger_of(market, ledger), is_saved(history, ledger), is_up_to_date(history, ledger)
   require applicant.district == ledger.district, applicant.number < ledger.searches.size
   claim ledger.searches[applicant.number].current() == current_choice(market, history, applicant)
-
-  search = ledger.searches[applicant.number]
-  prove every school in search.choices.order {
-    search.rejected_by.has(school) == history.has(rejection(applicant, school))
-  } by {
-    prove search.rejected_by.has(school) == ledger.has_received(rejection(applicant, school))
-  }
 }
 
 // Even with applications that it hasn't saved yet, a school only holds those whose current choice
@@ -138,7 +100,5 @@ pub proof fn held_is_current(
     prove every rival in rivals {
       if history.has(application(rival, school)) { intake.applied.has(rival) }
     }
-
-    prove application_count(history, rivals, school) <= count_applied(rivals, intake.applied)
   }
 }

@@ -2,11 +2,11 @@
 //
 // Each filled seat belongs to a different applicant who hasn't run out of choices. So if there are
 // as many filled seats as such applicants, every one of them has a seat.
-import ./history { application_count, applications_add_up, holds, is_lawful, is_within }
+import ./history { application_count, holds, is_lawful, is_within }
 import ./market { ApplicantId, Market, SchoolId }
 import ./notice { Notice }
 import ./outcome { current_choice, holds_all_that_fit, holds_only_current_choice, is_settled }
-import ./stability { has_applicant, has_school, ranking_of, seats_of }
+import ./stability { has_applicant, ranking_of, seats_of }
 
 pub spec fn is_over(market: Market, history: [Notice]) -> Bool {
   total_balance(market, history, market.districts.size) <= 0
@@ -71,11 +71,8 @@ pub proof fn balance_never_rises(
       or current_choice(market, history, applicant) is not none
   }
 
-  prove hopeful_count(market, later, applicants) <= hopeful_count(market, history, applicants)
   prove every school in schools {
     filled_seats(market, history, school) <= filled_seats(market, later, school)
-  } by {
-    applications_add_up(history, later, ranking_of(market, school), school)
   }
 }
 
@@ -120,12 +117,6 @@ pub proof fn over_is_settled(market: Market, history: [Notice]) {
     <= applicants.count(applicant => is_seated(market, history, applicant))
   prove every applicant in applicants {
     current_choice(market, history, applicant) is none or is_seated(market, history, applicant)
-  } by {
-    equal_counts(
-      applicants,
-      a => is_seated(market, history, a),
-      a => current_choice(market, history, a) is not none,
-    )
   }
 }
 
@@ -182,9 +173,7 @@ proof fn holders_are_listed(
   ranking = ranking_of(market, school)
   holders = ranking.filter(applicant => holds(market, history, applicant, school))
   holds_all_that_fit(market, history, school, ranking.size)
-  prove every holder in holders { applicants.has(holder) } by {
-    holds_only_current_choice(market, history, holder, school)
-  }
+  prove every holder in holders { applicants.has(holder) }
 
   pigeonhole(
     holders,
@@ -205,14 +194,6 @@ proof fn count_by_applicant(
     == applicants.sum(
       applicant => schools.count(school => holds(market, history, applicant, school))
     )
-
-  sum_by_rows_or_columns(
-    schools,
-    applicants,
-    (school, applicant) => Int(holds(market, history, applicant, school)),
-    school => applicants.count(applicant => holds(market, history, applicant, school)),
-    applicant => schools.count(school => holds(market, history, applicant, school)),
-  )
 }
 
 proof fn one_seat_at_most(
@@ -231,18 +212,5 @@ proof fn one_seat_at_most(
     }
   } by {
     holds_only_current_choice(market, history, applicant, school)
-  }
-}
-
-// If a narrower test passes as many items as a wider one, it passes the same items.
-proof fn equal_counts<T: Exact>(items: [T], narrow: fn(T) -> Bool, wide: fn(T) -> Bool) {
-  require every item in items {
-    if narrow(item) { wide(item) }
-  }
-
-  claim if items.count(wide) <= items.count(narrow) {
-    every item in items {
-      if wide(item) { narrow(item) }
-    }
   }
 }

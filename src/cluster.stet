@@ -3,12 +3,9 @@
 part cluster_guarantees, cluster_proof
 
 import ./agreement {
-  balance_is_not_too_low, choices_agree, held_is_current, is_ledger_of, is_saved, is_up_to_date,
-  issued_is_due,
+  balance_is_not_too_low, choices_agree, held_is_current, is_ledger_of, is_saved, issued_is_due,
 }
-import ./balances {
-  balance_never_rises, balance_of, is_over, over_is_settled, total_balance, total_never_rises,
-}
+import ./balances { balance_never_rises, balance_of, is_over, over_is_settled, total_never_rises }
 import ./history { is_due, is_lawful, is_within, saved_is_due, stays_due, stays_lawful }
 import ./market { ApplicantId, Market, Placement, SchoolId }
 import ./node { Envelope, Journal, Node, add_up_to_zero, is_backed_by }
@@ -90,8 +87,6 @@ pub fn Cluster.commit(edit self, district: Size) {
   proof may_close(@market, later, node.balances)
   prove is_sound(@market, later, district, server)
   for envelope in envelopes {
-    invariant every _, sent in @packets { is_truthful(@market, @history, sent) }
-
     @packets[@sent_count] = envelope
     @sent_count += 1
   }

@@ -43,6 +43,7 @@ pub proof fn nothing_can_displace_a_final_offer(cluster: Cluster, district: Size
     }
   }
 
+  // So the notice is due either way, and a settled history has every notice that's due.
   nothing_is_pending(market, history, notice)
 }
 

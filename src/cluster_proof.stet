@@ -65,13 +65,10 @@ proof fn saving_disturbs_nothing(cluster: Cluster, district: Size, saved: [Notic
   prove every notice in saved { notice.recipient() == district }
   prove every other, server in cluster.servers {
     other == district or is_sound(market, later, other, server)
-  } by {
-    if server.node is some(node) { stays_well_informed(market, history, later, node) }
   }
 
   prove every _, envelope in cluster.packets { is_truthful(market, later, envelope) } by {
     balance_never_rises(market, history, later, envelope.from)
-    if envelope.message is :notice(notice) { stays_due(market, history, later, notice) }
   }
 }
 
@@ -106,12 +103,6 @@ proof fn may_speak(market: Market, history: [Notice], node: Node, envelopes: [En
 proof fn may_close(market: Market, history: [Notice], balances: [Int?]) {
   require are_not_too_low(market, history, balances)
   claim if add_up_to_zero(balances) { is_over(market, history) }
-
-  if add_up_to_zero(balances) {
-    prove every count in 0..=market.districts.size {
-      total_balance(market, history, count) <= balances[..count].sum(balance => balance else 0)
-    }
-  }
 }
 
 // Whatever a node receives after the round is over, it had already saved.
@@ -161,7 +152,6 @@ proof fn pupils_are_current(cluster: Cluster, school: SchoolId) {
         current_choice(market, history, pupil) == school
       }
     } by {
-      prove node.ledger.has_received(application(pupil, school))
       if history.has(application(pupil, school)) {
         saved_is_due(market, history, application(pupil, school))
       }

@@ -2,10 +2,7 @@
 // each has to be due, given those before it. Only claims use this module.
 import ./market { ApplicantId, Market, Placement, SchoolId }
 import ./notice { Notice, application, rejection }
-import ./stability {
-  choices_of, is_stable, prefers, pupil_count, ranking_of, seat_of, seats_of, would_both_rather,
-  is_acceptable,
-}
+import ./stability { choices_of, is_stable, ranking_of, seat_of, seats_of, would_both_rather }
 
 pub spec fn is_lawful(market: Market, history: [Notice]) -> Bool {
   every i in 0..history.size { is_due(market, history[..i], history[i]) }
@@ -99,11 +96,7 @@ pub proof fn stays_lawful(market: Market, history: [Notice], more: [Notice]) {
 
   later = history + more
   prove every i in 0..later.size { is_due(market, later[..i], later[i]) } by {
-    if i < history.size {
-      prove later[..i] == history[..i]
-    } else {
-      stays_due(market, history, later[..i], later[i])
-    }
+    if i >= history.size { stays_due(market, history, later[..i], later[i]) }
   }
 }
 
@@ -115,12 +108,7 @@ pub proof fn rejections_are_forced(market: Market, history: [Notice], stable: Pl
 
   if history.last() is some(last) {
     earlier = history[..history.size - 1]
-    prove every i in 0..earlier.size { is_due(market, earlier[..i], earlier[i]) } by {
-      prove earlier[..i] == history[..i]
-    }
-
     rejections_are_forced(market, earlier, stable)
-    prove is_due(market, earlier, last)
     if last.kind is :rejection and seat_of(stable, last.applicant) == last.school {
       has_room_for_stable_pupil(market, earlier, stable, last.applicant, last.school)
     }
@@ -146,20 +134,16 @@ proof fn has_room_for_stable_pupil(
   claim has_room(market, history, pupil, school)
 
   ranking = ranking_of(market, school)
-  prove is_acceptable(market, pupil, seat_of(stable, pupil))
   if ranking.find(pupil) is some(rank) {
     prove every rival in ranking[..rank] {
       if history.has(application(rival, school)) { seat_of(stable, rival) == school }
     } by {
+      // The rival was rejected by every better choice, so anywhere else they'd prefer this school.
       saved_is_due(market, history, application(rival, school))
       prove not would_both_rather(market, stable, rival, school)
-      prove not prefers(market, rival, school, seat_of(stable, rival))
-      prove is_acceptable(market, rival, seat_of(stable, rival))
     }
 
     prove application_count(history, ranking[..rank], school)
       <= ranking[..rank].count(rival => seat_of(stable, rival) == school)
-    prove ranking[..rank].count(rival => seat_of(stable, rival) == school)
-      < pupil_count(market, stable, school)
   }
 }

@@ -38,13 +38,7 @@ pub fn Intake.new(school: School) -> Intake {
   claim result.applied.is_empty() and result.filled == 0
 
   var ranks = Map<ApplicantId, Size>()
-  for rank, applicant in school.ranking.order {
-    invariant every other: ApplicantId {
-      ranks.get(other) == school.ranking.order[..rank].find(other)
-    }
-
-    ranks[applicant] = rank
-  }
+  for rank, applicant in school.ranking.order { ranks[applicant] = rank }
 
   cutoff = school.ranking.order.size
   Intake { seats: school.seats, ranking: school.ranking, ranks, applied: Set(), cutoff, filled: 0 }

@@ -1,6 +1,6 @@
 // Where one district's applicants and schools stand, given the notices that it has received.
 import ./intake { Intake }
-import ./market { ApplicantId, District, SchoolId }
+import ./market { ApplicantId, District }
 import ./notice { Notice, application, rejection }
 import ./search { Search }
 

@@ -62,14 +62,7 @@ pub fn Node.start(
 
   // Receipts aren't saved, so every notice that the journal leads to has to go out again.
   var ledger = Ledger.new(district, members), unconfirmed = Set<Notice>()
-  for at, notice in journal.notices {
-    invariant ledger.district == district and ledger.is_about(members)
-    invariant every other: Notice {
-      ledger.has_received(other) == journal.notices[..at].has(other)
-    }
-
-    invariant every other in unconfirmed { ledger.has_issued(other) }
-
+  for notice in journal.notices {
     if ledger.receive(notice) is some(next) and next.kind is :rejection { unconfirmed.add(next) }
   }
 

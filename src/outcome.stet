@@ -4,10 +4,10 @@ import ./history {
   rejections_are_forced, saved_is_due,
 }
 import ./market { ApplicantId, Market, Placement, SchoolId }
-import ./notice { Notice, application, rejection }
+import ./notice { Notice, rejection }
 import ./stability {
-  choices_of, is_acceptable, is_applicant_optimal, is_stable, prefers, pupil_count, ranking_of,
-  seat_of, seats_of, would_both_rather,
+  choices_of, is_applicant_optimal, is_stable, prefers, pupil_count, ranking_of, seat_of, seats_of,
+  would_both_rather,
 }
 
 // The applicant's favorite among the schools that haven't rejected them.
@@ -37,7 +37,6 @@ pub proof fn holds_only_current_choice(
   require is_lawful(market, history), holds(market, history, applicant, school)
   claim current_choice(market, history, applicant) == school
 
-  saved_is_due(market, history, application(applicant, school))
   if history.has(rejection(applicant, school)) {
     saved_is_due(market, history, rejection(applicant, school))
   }
@@ -54,29 +53,13 @@ pub proof fn holds_all_that_fit(market: Market, history: [Notice], school: Schoo
     )
   decreases end
 
-  if end > 0 {
-    ranking = ranking_of(market, school)
-    holds_all_that_fit(market, history, school, end - 1)
-    prove ranking.find(ranking[end - 1]) == end - 1
-    prove ranking[..end] == ranking[..end - 1] + [ranking[end - 1]]
-  }
+  if end > 0 { holds_all_that_fit(market, history, school, end - 1) }
 }
 
 // Once all is settled, any notice that could still turn up is one that has been acted on already.
 pub proof fn nothing_is_pending(market: Market, history: [Notice], notice: Notice) {
   require is_lawful(market, history), is_settled(market, history), is_due(market, history, notice)
   claim history.has(notice)
-
-  (applicant, school) = (notice.applicant, notice.school)
-  if history.has(rejection(applicant, school)) {
-    saved_is_due(market, history, rejection(applicant, school))
-  } else {
-    if notice.kind is :rejection {
-      saved_is_due(market, history, application(applicant, school))
-    }
-
-    prove current_choice(market, history, applicant) == school
-  }
 }
 
 // So a lawful history can only go on by repeating itself.
@@ -143,11 +126,6 @@ proof fn settled_is_stable(market: Market, history: [Notice], placement: Placeme
   } by {
     ranking = ranking_of(market, school)
     holds_all_that_fit(market, history, school, ranking.size)
-    count_same(
-      ranking,
-      a => seat_of(placement, a) == school,
-      a => holds(market, history, a, school),
-    )
   }
 
   prove every applicant: ApplicantId {
