@@ -5,6 +5,8 @@
 //     applicant ann: elm oak
 import ./market { Applicant, ApplicantId, District, Market, Ranking, School, SchoolId }
 
+const byte_order_mark = "\u{feff}"
+
 pub data InvalidLine { line_number: Int, problem: Text }
 
 type Heading = district(Text) | school(name: Text, seats: Size) | applicant(Text)
@@ -20,7 +22,7 @@ data Directory {
 
 pub fn parse(text: Str) -> Market {
   var lines = List<Line>()
-  for index, line in text.lines() {
+  for index, line in text.trim_prefix(byte_order_mark).lines() {
     (content, _) = line.cut('#')
     if not content.is_blank() { lines.push(parse_line(index + 1, content)) }
   }

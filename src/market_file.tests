@@ -30,6 +30,7 @@ fn problem_with(text: Str) -> Text {
 }
 
 test problem_with {
+  "\u{feff}district a"                                   => "none"
   "district a\r\nschool a 1: a\r\napplicant a: a\r\n"    => "none"
   "pupil ann: oak"                                       => "1: expected `district`, `school` or `applicant`"
   "\ndistrict far north"                                 => "2: expected `district NAME`"
