@@ -38,6 +38,8 @@ pub type Cluster {
 
 // No node is running yet.
 pub fn Cluster.new(take market: Market) -> Cluster {
+  claim result.market == old market
+
   servers = market.districts.map(_ => Server {})
   Cluster { market, servers }
 }

@@ -1,3 +1,4 @@
+import ./market { SchoolId }
 import ./market_file
 
 const two_districts = """
@@ -12,8 +13,8 @@ const two_districts = """
 
 const ann = ApplicantId { district: 0, number: 0 }
 const bo = ApplicantId { district: 1, number: 0 }
-const oak = market.SchoolId { district: 0, number: 0 }
-const elm = market.SchoolId { district: 1, number: 0 }
+const oak = SchoolId { district: 0, number: 0 }
+const elm = SchoolId { district: 1, number: 0 }
 
 fn ledger_of(district: Size) -> Ledger {
   Ledger(district, market_file.parse(two_districts).districts[district])
