@@ -16,3 +16,14 @@
 4. **No school is overfilled,** not even tentatively.
 5. **The round ends.** Once failures subside, every district makes its offers final.
 6. **A run can be replayed.** The same market, options and seed give the same run.
+
+## Other rules that a user would notice
+- No two districts, no two schools and no two applicants share a name, even across districts. A list
+  may not name anyone twice, or anyone who isn't in the file.
+- A school may have no seats, a list may be empty, and so may a district or the whole market.
+- A node's notices to itself cross the same faulty network as any others.
+- Delays and reordering go on after `--calm-after`. A node that's down at that tick still restarts.
+- A run goes on until the network is silent, so its trace and counts include what follows the last
+  final offer.
+- `sweep` stops at the first seed that goes wrong, and names it.
+- The disks are simulated too. The program writes no files.
