@@ -62,10 +62,6 @@ proof fn saving_disturbs_nothing(cluster: Cluster, district: Size, saved: [Notic
   (market, history) = (cluster.market, cluster.history)
   stays_lawful(market, history, saved)
   total_never_rises(market, history, later, market.districts.size)
-  prove every notice in saved { notice.recipient() == district }
-  prove every other, server in cluster.servers {
-    other == district or is_sound(market, later, other, server)
-  }
 
   prove every _, envelope in cluster.packets { is_truthful(market, later, envelope) } by {
     balance_never_rises(market, history, later, envelope.from)

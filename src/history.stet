@@ -140,6 +140,8 @@ proof fn has_room_for_stable_pupil(
     } by {
       // The rival was rejected by every better choice, so anywhere else they'd prefer this school.
       saved_is_due(market, history, application(rival, school))
+
+      // The school would prefer them to this pupil too, which stability rules out.
       prove not would_both_rather(market, stable, rival, school)
     }
 
