@@ -57,35 +57,56 @@ fn Cluster.run_calm_period(edit self) {
   }
 }
 
-// No packet is discarded here, so any that was ever sent can turn up again, however stale it is.
+// Has one thing happen at random, and checks the rules. No packet is discarded here, so any that
+// was ever sent can turn up again, however stale it is.
+fn Cluster.take_random_step(edit self, edit rng: random.Rng, best: Placement) {
+  district = rng.below(@servers.size)
+  was_closed = @servers[district].journal.is_closed
+  match rng.below(20) {
+    0 => @crash(district, rng.below(3))
+    1..=2 => if @servers[district].node is none { @start(district) }
+    3 => @retry(district)
+    4..=7 => @commit(district)
+    else => if @sent_count > 0 {
+      reach = if rng.below(3) == 0 { @sent_count } else { min(@sent_count, 12) }
+      @deliver(@sent_count - 1 - rng.below(reach))
+    }
+  }
+
+  expect_safe(self, best)
+  if was_closed and @servers[district].node is not none {
+    expect @final_offers(district) is not none
+  }
+}
+
 test "the rules hold in any order of events, and a calm period ends the round" (
   seed: u32,
   steps: u8,
 ) {
-  var cluster = Cluster(samples.random_market(seed, 5, 3)), rng = random.new(seed)
+  var cluster = Cluster(each(samples.random_market(seed, 5, 3), samples.crowded_market(seed)))
+  var rng = random.new(seed)
   best = one_machine.solve(cluster.market)
-  for _ in 0..4 * Int(steps) {
-    district = rng.below(cluster.servers.size)
-    was_closed = cluster.servers[district].journal.is_closed
-    match rng.below(20) {
-      0 => cluster.crash(district, rng.below(3))
-      1..=2 => if cluster.servers[district].node is none { cluster.start(district) }
-      3 => cluster.retry(district)
-      4..=7 => cluster.commit(district)
-      else => if cluster.sent_count > 0 {
-        reach = if rng.below(3) == 0 { cluster.sent_count } else { min(cluster.sent_count, 12) }
-        cluster.deliver(cluster.sent_count - 1 - rng.below(reach))
-      }
-    }
-
-    expect_safe(cluster, best)
-    if was_closed and cluster.servers[district].node is not none {
-      expect cluster.final_offers(district) is not none
-    }
-  }
+  for _ in 0..4 * Int(steps) { cluster.take_random_step(edit rng, best) }
 
   // One period settles every applicant, and in the next the nodes all find that out.
   for _ in 0..2 { cluster.run_calm_period() }
   expect cluster.placement() == best
   expect_safe(cluster, best)
+}
+
+// Random steps alone seldom bring a large round to its end, which is where a mistake would hurt.
+test "the rules hold in any order of events while a large round is closing" {
+  var partly_closed_count = 0
+  for seed in 0..20 {
+    var cluster = Cluster(samples.crowded_market(seed)), rng = random.new(seed)
+    best = one_machine.solve(cluster.market)
+    cluster.run_calm_period()
+    for _ in 0..300 { cluster.take_random_step(edit rng, best) }
+    closed_count = cluster.servers.count(server => server.journal.is_closed)
+    if 0 < closed_count < cluster.servers.size { partly_closed_count += 1 }
+    cluster.run_calm_period()
+    expect cluster.placement() == best
+  }
+
+  expect partly_closed_count >= 5
 }

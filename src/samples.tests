@@ -1,12 +1,47 @@
 // Markets for other modules' tests.
 import random
 import ./market { Applicant, ApplicantId, District, Market, Ranking, School, SchoolId }
+import ./market_file
 
-// A market of one to three districts. Some districts are empty, some schools have no seats, and
-// most rankings leave someone out.
+// A market of one to three districts, with seats to spare as a rule.
 pub fn random_market(seed: Int, applicant_count: Size, school_count: Size) -> Market {
   var rng = random.new(seed)
   district_count = rng.between(1, 3)
+  draw_market(edit rng, district_count, applicant_count, school_count, applicant_count / 2)
+}
+
+// A market of up to 12 districts, 24 applicants and 8 schools, with about as many seats as
+// applicants, so that many of them are displaced.
+pub fn crowded_market(seed: Int) -> Market {
+  var rng = random.new(seed)
+  district_count = rng.between(1, 12)
+  applicant_count = rng.between(1, 24)
+  school_count = rng.between(1, 8)
+  most_seats = 2 * applicant_count / school_count
+  draw_market(edit rng, district_count, applicant_count, school_count, most_seats)
+}
+
+// One applicant too many for a ring of schools. Each rejection leads to the next, so only one
+// notice can be on its way at a time, and a round is as long as its choices allow.
+pub fn chain_market(length: Size) -> Market {
+  var text = "district extra\napplicant a{length}: s0\n"
+  for i in 0..length {
+    displacer = if i == 0 { "a{length - 1} a{length}" } else { "a{i - 1}" }
+    text.add("district d{i}\nschool s{i} 1: {displacer} a{i}\n")
+    text.add("applicant a{i}: s{i} s{(i + 1) % length}\n")
+  }
+
+  market_file.parse(text)
+}
+
+// Some districts are empty, some schools have no seats, and most rankings leave someone out.
+fn draw_market(
+  edit rng: random.Rng,
+  district_count: Size,
+  applicant_count: Size,
+  school_count: Size,
+  most_seats: Size,
+) -> Market {
   applicants = scatter(edit rng, applicant_count, district_count)
     .map(((district, number)) => ApplicantId { district, number })
   schools = scatter(edit rng, school_count, district_count)
@@ -20,7 +55,7 @@ pub fn random_market(seed: Int, applicant_count: Size, school_count: Size) -> Ma
   }
 
   for i, id in schools {
-    seats = if rng.below(10) == 0 { 0 } else { rng.between(1, max(1, applicant_count / 2)) }
+    seats = if rng.below(10) == 0 { 0 } else { rng.between(1, max(1, most_seats)) }
     ranking = random_ranking(edit rng, applicants)
     districts[id.district].schools.push(School { name: "s{i}", seats, ranking })
   }

@@ -27,6 +27,16 @@ test "a round ends as on one machine, whatever fails first" (
   expect_good_round(samples.random_market(seed, 5, 3), faults, seed)
 }
 
+test "so does a crowded round among many districts" (seed: u32, calm_after: u8) {
+  expect_good_round(samples.crowded_market(seed), Faults { crash: 10, calm_after }, seed)
+}
+
+test "a round outlasts a long chain of rejections" {
+  market = samples.chain_market(12)
+  expect one_machine.solve(market)[0] == [none]
+  expect_good_round(market, Faults { delay: each(1, 50), calm_after: each(0, 300) }, 1)
+}
+
 test "a round can end while the faults go on" {
   faults = Faults { loss: 30, repeat: 40, crash: 15, calm_after: u32.max_value() }
   expect_good_round(samples.random_market(each(0..20), 8, 4), faults, 1)
