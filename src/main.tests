@@ -52,6 +52,17 @@ test "run replays each seed of a sweep" with scenarios {
   })
 }
 
+test "each option reaches the simulation, in run and in sweep" with scenarios {
+  options = "--loss 35 --repeat 45 --crash 15 --delay 40 --calm-after 900"
+  faults = Faults { loss: 35, repeat: 45, crash: 15, delay: 40, calm_after: 900 }
+  outcome = simulation.run(market_file.parse(valley), faults, 1, (_, _, _) => {})
+  summary = "{report.summary(1, outcome)}\n"
+  with_tool(() => {
+    expect run_command("run valley {options}").stderr == summary
+    expect run_command("sweep valley {options} --runs 1").stdout == summary
+  })
+}
+
 // The nodes never produce these outcomes, so they're made by hand.
 test "a wrong placement or a stuck round is reported with its seed" {
   right: Placement = [[none]]

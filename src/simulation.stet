@@ -58,8 +58,10 @@ type Simulation {
 }
 
 // Runs a round until the network falls silent. `watch` is given each event, with its tick and the
-// cluster as it then stands.
-pub fn run(market: Market, faults: Faults, seed: Int, watch: fn(Int, Event, Cluster)) -> Outcome {
+// cluster as it then stands. It may use no port, so no clock or other randomness can spoil a
+// replay.
+pub fn run(market: Market, faults: Faults, seed: Int, watch: fn(Int, Event, Cluster)) -> Outcome
+    uses nothing {
   has_turn_coming = market.districts.map(_ => false)
   var simulation = Simulation {
     cluster: Cluster(market),

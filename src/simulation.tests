@@ -77,3 +77,99 @@ test "every kind of fault really happens, and none after the calm" {
   expect calm.any(event => event is :closed(_))
   expect not calm.any(event => event is :crashed(_, _, _) | :packet(:lost | :repeated, _, _))
 }
+
+// The ticks that each packet took to arrive for the first time.
+fn delays_in(events: [(Int, Event)]) -> List<Int> {
+  var sent_at = Map<Int, Int>(), delays = List<Int>()
+  for (tick, event) in events {
+    if event is :packet(:sent, number, _) { sent_at[number] = tick }
+    if event is :packet(:delivered | :missed, number, _)
+        and sent_at.swap_remove(number) is some(start) {
+      delays.push(tick - start)
+    }
+  }
+
+  delays
+}
+
+test "packets take every time from 1 tick up to the delay, before the calm and after it" {
+  faults = Faults { delay: each(1, 2, 5, 6, 40), calm_after: each(0, u32.max_value()) }
+  delays = delays_in(events_of(samples.chain_market(8), faults, 1))
+  expect Set.of(delays).keys().sorted() == List.filled_by(faults.delay, i => i + 1)
+}
+
+test "the longest delay that can be asked for is used too" {
+  faults = Faults { delay: u32.max_value() }
+  delays = delays_in(events_of(samples.chain_market(8), faults, 1))
+  expect delays.max() is some(longest) and faults.delay / 10 * 9 < longest <= faults.delay
+  expect_good_round(samples.chain_market(8), faults, 1)
+}
+
+fn fate_count(events: [(Int, Event)], fate: Fate) -> Int {
+  events.count(((_, event)) => event is :packet(found, _, _) and found == fate)
+}
+
+// A node has at most one turn in a tick. This misses a turn in which it only took in receipts and
+// balances, which leaves no event.
+fn visible_turn_count(events: [(Int, Event)]) -> Int {
+  var turns = Set<(Int, Size)>()
+  for (tick, event) in events {
+    if event is :crashed(district, _, _) | :saved(district, _) { turns.add((tick, district)) }
+    if event is :packet(:sent, _, envelope) { turns.add((tick, envelope.from)) }
+  }
+
+  turns.size
+}
+
+test "each fault strikes about as often as its own option says" {
+  (loss, repeat, crash) = each((10, 50, 30), (50, 30, 10), (30, 10, 0), (0, 0, 50))
+  faults = Faults { loss, repeat, crash, calm_after: 1000 }
+  events = events_of(samples.chain_market(12), faults, 1).filter(pair => pair.0 < 1000)
+  arrivals = fate_count(events, :delivered) + fate_count(events, :missed)
+  crashes = events.count(pair => pair.1 is :crashed(_, _, _))
+  expect_share(fate_count(events, :lost), fate_count(events, :sent), loss)
+  expect_share(fate_count(events, :repeated), arrivals, repeat)
+  expect_share(crashes, visible_turn_count(events), crash)
+}
+
+fn expect_share(count: Int, total: Int, percent: Int) {
+  expect total >= 300
+  if percent == 0 { expect count == 0 } else { expect (100 * count / total - percent).abs() <= 5 }
+}
+
+test "the trace and the counts say what really happened to the cluster" (seed: u32) {
+  market = samples.crowded_market(seed)
+  var events = List<(Int, Event)>(), copies = Map<Int, Int>()
+  var saved = market.districts.map(_ => 0)
+  outcome = run(market, Faults { crash: 15, calm_after: 100 }, seed, (tick, event, state) => {
+    events.push((tick, event))
+    match event {
+      :started(district) => { expect state.is_running(district) }
+      :saved(district, count) | :crashed(district, count, _) => {
+        saved[district] += count
+        expect state.servers[district].journal.notices.size == saved[district]
+        expect state.is_running(district) == (event is :saved(_, _))
+      }
+      :closed(district) => { expect state.final_offers(district) is not none }
+      :packet(fate, number, envelope) => {
+        copies.get_or_insert(number, 0) += if fate is :sent | :repeated { 1 } else { -1 }
+        expect copies[number] >= 0
+        if fate is :delivered | :missed {
+          expect state.is_running(envelope.to) == (fate is :delivered)
+        }
+      }
+    }
+  })
+
+  // Each copy of a packet was lost or arrived, just once.
+  expect copies.all((_, left) => left == 0)
+  closings = events.filter(pair => pair.1 is :closed(_))
+  expect closings.size == market.districts.size
+  expect closings.last() is some((tick, _)) and outcome.last_closed_at == tick
+  expect outcome.counts == Counts {
+    sent: fate_count(events, :sent),
+    lost: fate_count(events, :lost),
+    repeated: fate_count(events, :repeated),
+    crashes: events.count(pair => pair.1 is :crashed(_, _, _)),
+  }
+}
