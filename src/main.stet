@@ -33,6 +33,11 @@ const lost_output: u8 = 3
 
 data Failure { exit_code: u8, message: Text }
 
+// A summary says "the same as on one machine", so no command may make one unless that's so.
+claim before report.summary(_, outcome) {
+  last one_machine.solve returned expected and outcome.placement == expected
+}
+
 fn load(file: cli.File) -> Market {
   text = io.read_text(file.path()) catch e { fail Failure { exit_code: bad_input, message: "{e}" } }
   market_file.parse(text) catch e {
@@ -47,6 +52,13 @@ fn print(text: Str) {
 }
 
 fn run(market: Market, faults: Faults, options: Run) {
+  claim before one_machine.solve(solved) { identical(solved, market) }
+  claim if succeeds {
+    last simulation.run returned outcome
+      and last one_machine.solve returned expected
+      and outcome.placement == expected
+  }
+
   outcome = simulation.run(market, faults, options.seed, (tick, event, _) => {
     if options.trace { Console.print(report.event(market, tick, event)) }
   })
@@ -57,6 +69,13 @@ fn run(market: Market, faults: Faults, options: Run) {
 }
 
 fn sweep(market: Market, faults: Faults, options: Sweep) {
+  claim before one_machine.solve(solved) { identical(solved, market) }
+  claim if succeeds { simulation.run.calls.size == options.runs }
+  claim if succeeds {
+    last one_machine.solve returned expected
+      and every simulation.run returned outcome { outcome.placement == expected }
+  }
+
   expected = one_machine.solve(market)
   for seed in 1..=options.runs {
     outcome = simulation.run(market, faults, seed, (_, _, _) => {})
