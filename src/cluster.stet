@@ -6,7 +6,9 @@ import ./agreement {
   balance_is_not_too_low, choices_agree, held_is_current, is_ledger_of, is_saved, issued_is_due,
 }
 import ./balances { balance_never_rises, balance_of, is_over, over_is_settled, total_never_rises }
-import ./history { is_due, is_lawful, is_within, saved_is_due, stays_due, stays_lawful }
+import ./history {
+  due_names_members, is_due, is_lawful, is_within, saved_is_due, stays_due, stays_lawful,
+}
 import ./market { ApplicantId, Market, Placement, SchoolId }
 import ./node { Envelope, Journal, Node, add_up_to_zero, is_backed_by }
 import ./notice { Notice, application }

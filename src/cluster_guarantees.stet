@@ -23,9 +23,8 @@ pub proof fn nothing_can_displace_a_final_offer(cluster: Cluster, district: Size
       server.node is some(node) and node.ledger.has_issued(notice)
     }
 
-  // A market that was read from a file only names districts that exist.
-  require notice.recipient() < cluster.servers.size
-  claim cluster.servers[notice.recipient()].journal.notices.has(notice)
+  claim notice.recipient() < cluster.servers.size
+    and cluster.servers[notice.recipient()].journal.notices.has(notice)
 
   (market, history) = (cluster.market, cluster.history)
   over_is_settled(market, history)
@@ -45,6 +44,7 @@ pub proof fn nothing_can_displace_a_final_offer(cluster: Cluster, district: Size
 
   // So the notice is due either way, and a settled history has every notice that's due.
   nothing_is_pending(market, history, notice)
+  due_names_members(market, history, notice)
 }
 
 // Every method keeps the market and only adds to the history, so `later` can be any later state.

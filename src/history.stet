@@ -2,7 +2,10 @@
 // each has to be due, given those before it. Only claims use this module.
 import ./market { ApplicantId, Market, Placement, SchoolId }
 import ./notice { Notice, application, rejection }
-import ./stability { choices_of, is_stable, ranking_of, seat_of, seats_of, would_both_rather }
+import ./stability {
+  choices_of, has_applicant, has_school, is_stable, ranking_of, seat_of, seats_of,
+  would_both_rather,
+}
 
 pub spec fn is_lawful(market: Market, history: [Notice]) -> Bool {
   every i in 0..history.size { is_due(market, history[..i], history[i]) }
@@ -88,6 +91,17 @@ pub proof fn saved_is_due(market: Market, history: [Notice], notice: Notice) {
   claim is_due(market, history, notice)
 
   if history.find(notice) is some(i) { stays_due(market, history[..i], history, notice) }
+}
+
+// A market only ranks its own members, so a notice that's due has a node to go to.
+pub proof fn due_names_members(market: Market, history: [Notice], notice: Notice) {
+  require is_lawful(market, history), is_due(market, history, notice)
+  claim has_applicant(market, notice.applicant) and has_school(market, notice.school)
+  claim choices_of(market, notice.applicant).has(notice.school)
+
+  if notice.kind is :rejection {
+    saved_is_due(market, history, application(notice.applicant, notice.school))
+  }
 }
 
 pub proof fn stays_lawful(market: Market, history: [Notice], more: [Notice]) {

@@ -24,7 +24,29 @@ pub data School { name: Text, seats: Size, ranking: Ranking<ApplicantId> }
 // All that one node is told about the market. Other districts appear in it only as ids.
 pub data District { name: Text, applicants: List<Applicant>, schools: List<School> }
 
-pub data Market { districts: List<District> }
+pub type Market { pub readonly districts: List<District> }
+  claim every district in @districts { district.ranks_only_members_of(@districts) }
+
+// Everyone on this district's lists exists, so every notice has a node to go to.
+pub spec fn District.ranks_only_members_of(self, districts: [District]) -> Bool {
+  (every applicant in @applicants {
+    every id in applicant.choices.order {
+      id.district < districts.size and id.number < districts[id.district].schools.size
+    }
+  })
+    and every school in @schools {
+      every id in school.ranking.order {
+        id.district < districts.size and id.number < districts[id.district].applicants.size
+      }
+    }
+}
+
+pub fn Market.new(take districts: List<District>) -> Market {
+  proved require every district in districts { district.ranks_only_members_of(districts) }
+  claim result.districts == old districts
+
+  Market { districts }
+}
 
 pub fn Market.applicant(self, id: ApplicantId) -> read Applicant {
   @districts[id.district].applicants[id.number]

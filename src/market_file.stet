@@ -30,7 +30,22 @@ pub fn parse(text: Str) -> Market {
   // A ranking may name someone further down the file, so everyone gets an id first.
   directory = assign_ids(lines)
   var districts = List<District>()
-  for line in lines {
+  for at, line in lines {
+    invariant districts.size == headcounts(lines[..at]).size
+    invariant every i, count in headcounts(lines[..at]) {
+      districts[i].applicants.size == count.applicants
+        and districts[i].schools.size == count.schools
+    }
+
+    invariant every district in districts {
+      (every applicant in district.applicants {
+        every id in applicant.choices.order { has_school(lines, id) }
+      })
+        and every school in district.schools {
+          every id in school.ranking.order { has_applicant(lines, id) }
+        }
+    }
+
     match line.heading {
       :district(name) => districts.push(District { name, applicants: [], schools: [] })
       :school(name, seats) => {
@@ -44,7 +59,7 @@ pub fn parse(text: Str) -> Market {
     }
   }
 
-  Market { districts }
+  Market(districts)
 }
 
 fn parse_line(number: Int, content: Str) -> Line {
@@ -68,8 +83,21 @@ fn parse_seats(line_number: Int, word: Str) -> Size {
 }
 
 fn assign_ids(lines: [Line]) -> Directory {
+  claim if succeeds {
+    (every _, id in result.applicants { has_applicant(lines, id) })
+      and every _, id in result.schools { has_school(lines, id) }
+  }
+
   var directory = Directory {}, applicant_count: Size = 0, school_count: Size = 0
-  for line in lines {
+  for at, line in lines {
+    invariant directory.districts.size == headcounts(lines[..at]).size
+    invariant if headcounts(lines[..at]).last() is some(count) {
+      applicant_count == count.applicants and school_count == count.schools
+    }
+
+    invariant every _, id in directory.applicants { has_applicant(lines[..at], id) }
+    invariant every _, id in directory.schools { has_school(lines[..at], id) }
+
     if line.heading is not :district(_) and directory.districts.is_empty() {
       fail invalid(line.number, "a `district` line has to come first")
     }
@@ -96,6 +124,12 @@ fn assign_ids(lines: [Line]) -> Directory {
 }
 
 fn Line.ranking<Id: Key + Copy>(self, ids: Map<Text, Id>, kind: Str) -> Ranking<Id> {
+  claim if succeeds {
+    every id in result.order {
+      any _, known in ids { known == id }
+    }
+  }
+
   var order = List<Id>()
   for name in @ranked {
     order.push(ids.get(name) else fail invalid(@number, "no {kind} is named {name}"))
@@ -109,3 +143,25 @@ fn Line.repeats(self, kind: Str, name: Str) -> InvalidLine {
 }
 
 fn invalid(line_number: Int, problem: Str) -> InvalidLine { InvalidLine { line_number, problem } }
+
+// How many applicants and schools each district has, in these lines.
+spec data Headcount { applicants: Int, schools: Int }
+
+spec fn headcounts(lines: [Line]) -> [Headcount] {
+  line = lines.last() else return []
+  before = headcounts(lines[..lines.size - 1])
+  if line.heading is :district(_) { return before + [Headcount { applicants: 0, schools: 0 }] }
+  last = before.last() else return []
+  before.with_item_at(before.size - 1, Headcount {
+    applicants: last.applicants + Int(line.heading is :applicant(_)),
+    schools: last.schools + Int(line.heading is :school(_, _)),
+  })
+}
+
+spec fn has_applicant(lines: [Line], id: ApplicantId) -> Bool {
+  headcounts(lines).get(id.district) is some(count) and id.number < count.applicants
+}
+
+spec fn has_school(lines: [Line], id: SchoolId) -> Bool {
+  headcounts(lines).get(id.district) is some(count) and id.number < count.schools
+}

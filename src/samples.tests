@@ -60,7 +60,7 @@ fn draw_market(
     districts[id.district].schools.push(School { name: "s{i}", seats, ranking })
   }
 
-  Market { districts }
+  Market(districts)
 }
 
 // Puts each of `count` members in some district, and returns their districts and numbers.

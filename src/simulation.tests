@@ -49,7 +49,7 @@ test "a round outlasts each fault at its worst" {
 
 test "a round ends with no applicants, no schools or no districts" {
   expect_good_round(samples.random_market(2, each(0, 3), each(0, 3)), Faults {}, 1)
-  expect_good_round(Market { districts: [] }, Faults {}, 1)
+  expect_good_round(Market([]), Faults {}, 1)
 }
 
 test "the same seed gives the same run, and another seed doesn't" {
