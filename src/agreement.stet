@@ -1,6 +1,6 @@
 // How a node's ledger relates to the history of the whole round. Only claims use this module.
 import ./balances { applicants_in, balance_of, filled_seats, schools_in }
-import ./history { application_count, is_due, is_lawful, saved_is_due }
+import ./history { application_count, holds, is_due, is_lawful, saved_is_due }
 import ./intake { count_applied }
 import ./ledger { Ledger }
 import ./market { ApplicantId, Market, SchoolId }
@@ -75,6 +75,26 @@ pub proof fn choices_agree(
   require is_ledger_of(market, ledger), is_saved(history, ledger), is_up_to_date(history, ledger)
   require applicant.district == ledger.district, applicant.number < ledger.searches.size
   claim ledger.searches[applicant.number].current() == current_choice(market, history, applicant)
+}
+
+pub proof fn holders_agree(market: Market, history: [Notice], ledger: Ledger, school: SchoolId) {
+  require is_ledger_of(market, ledger), is_saved(history, ledger), is_up_to_date(history, ledger)
+  require school.district == ledger.district, school.number < ledger.intakes.size
+
+  spec intake = ledger.intakes[school.number]
+  claim every applicant: ApplicantId {
+    holds(market, history, applicant, school)
+      == (intake.applied.has(applicant) and intake.has_room_for(applicant))
+  }
+
+  prove every applicant: ApplicantId {
+    intake.applied.has(applicant) == history.has(application(applicant, school))
+  }
+
+  prove every end in 0..=intake.ranking.order.size {
+    count_applied(intake.ranking.order[..end], intake.applied)
+      == application_count(history, intake.ranking.order[..end], school)
+  }
 }
 
 // Even with applications that it hasn't saved yet, a school only holds those whose current choice

@@ -3,19 +3,21 @@
 part cluster_guarantees, cluster_proof
 
 import ./agreement {
-  balance_is_not_too_low, choices_agree, held_is_current, is_ledger_of, is_saved, issued_is_due,
+  balance_is_not_too_low, choices_agree, held_is_current, holders_agree, is_ledger_of, is_saved,
+  issued_is_due,
 }
 import ./balances { balance_never_rises, balance_of, is_over, over_is_settled, total_never_rises }
 import ./history {
-  due_names_members, is_due, is_lawful, is_within, saved_is_due, stays_due, stays_lawful,
+  due_names_members, holds, is_due, is_lawful, is_within, saved_is_due, stays_due, stays_lawful,
 }
 import ./market { ApplicantId, Market, Placement, SchoolId }
 import ./node { Envelope, Journal, Node, add_up_to_zero, is_backed_by }
 import ./notice { Notice, application }
 import ./outcome {
-  current_choice, is_settled, nothing_is_pending, settled_is_complete, settled_is_optimal,
+  current_choice, is_settled, holds_only_current_choice, nothing_is_pending, settled_is_complete,
+  settled_is_optimal,
 }
-import ./stability { has_school, is_applicant_optimal, seats_of }
+import ./stability { has_applicant, has_school, is_applicant_optimal, seats_of }
 
 // `node` is none from a crash until the restart.
 pub data Server { journal: Journal = Journal {}, node: Node? = none }
@@ -137,7 +139,18 @@ pub fn Cluster.placement(self) -> Placement? {
 
 // Those who hold a seat at this school, tentatively or not, if its node is running.
 pub fn Cluster.roster(self, school: SchoolId) -> List<ApplicantId>? {
-  claim if result is some(pupils) { pupils.size <= seats_of(@market, school) }
+  proved require has_school(@market, school)
+  claim (result is not none) == @is_running(school.district)
+  claim if result is some(pupils) {
+    pupils.size <= seats_of(@market, school) and pupils.all_distinct(pupil => pupil)
+  }
+
+  // They're the school's favorites among those whose applications its node has received.
+  claim if result is some(pupils) and @servers[school.district].node is some(node) {
+    every applicant: ApplicantId {
+      pupils.has(applicant) == holds(@market, @history + node.unsaved, applicant, school)
+    }
+  }
 
   // An applicant has only one current choice, so nobody is on two rosters.
   claim if result is some(pupils) {
@@ -145,5 +158,9 @@ pub fn Cluster.roster(self, school: SchoolId) -> List<ApplicantId>? {
   }
 
   proof pupils_are_current(self, school)
+  proof if @servers[school.district].node is some(node) {
+    holders_agree(@market, @history + node.unsaved, node.ledger, school)
+  }
+
   (try @servers[school.district].node).ledger.intakes[school.number].roster()
 }

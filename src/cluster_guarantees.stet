@@ -14,6 +14,31 @@ pub proof fn nobody_has_two_seats(
   }
 }
 
+// A final offer is a seat that the school's own node holds for that applicant, whether or not the
+// school's district has closed the round yet. No other school holds one for them.
+pub proof fn a_final_offer_is_a_held_seat(
+  cluster: Cluster,
+  applicant: ApplicantId,
+  school: SchoolId,
+) {
+  require has_applicant(cluster.market, applicant), has_school(cluster.market, school)
+  claim if cluster.final_offers(applicant.district) is some(offers)
+      and cluster.roster(school) is some(pupils) {
+    pupils.has(applicant) == (offers[applicant.number] == school)
+  }
+
+  (market, history) = (cluster.market, cluster.history)
+  if cluster.final_offers(applicant.district) is not none
+      and cluster.servers[school.district].node is some(node) {
+    prove every notice in node.unsaved { history.has(notice) } by {
+      nothing_is_pending(market, history, notice)
+    }
+
+    holders_agree(market, history, node.ledger, school)
+    holders_agree(market, history + node.unsaved, node.ledger, school)
+  }
+}
+
 // Once any district has closed the round, no application or rejection is news to its recipient,
 // whether it's on the network or some node has yet to send it.
 pub proof fn nothing_can_displace_a_final_offer(cluster: Cluster, district: Size, notice: Notice) {

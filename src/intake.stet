@@ -78,7 +78,7 @@ pub fn Intake.consider(edit self, applicant: ApplicantId) -> ApplicantId? {
 
 // Those who hold a seat, with the school's favorite first.
 pub fn Intake.roster(self) -> List<ApplicantId> {
-  claim result.size <= @seats
+  claim result.size <= @seats and result.all_distinct(applicant => applicant)
   claim every applicant: ApplicantId {
     result.has(applicant) == (@applied.has(applicant) and @has_room_for(applicant))
   }
