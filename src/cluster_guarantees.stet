@@ -85,3 +85,25 @@ pub proof fn final_offers_never_change(cluster: Cluster, later: Cluster, distric
     settled_is_complete(cluster.market, cluster.history, later.history)
   }
 }
+
+// So no crash can lose a notice that its sender has stopped repeating.
+pub proof fn a_receipt_is_for_a_saved_notice(cluster: Cluster, notice: Notice) {
+  require any _, envelope in cluster.packets { envelope.message == :receipt(notice) }
+  claim cluster.servers.get(notice.recipient()) is some(server)
+    and server.journal.notices.has(notice)
+
+  saved_is_due(cluster.market, cluster.history, notice)
+  due_names_members(cluster.market, cluster.history, notice)
+}
+
+// `Node.retry` repeats every needed notice that the node isn't done with. So a node, restarted or
+// not, goes on sending each one until its recipient has saved it.
+pub proof fn no_notice_is_given_up(cluster: Cluster, district: Size, notice: Notice) {
+  require district < cluster.servers.size
+  require cluster.servers[district].node is some(node) and node.is_done_with(notice)
+  claim cluster.servers.get(notice.recipient()) is some(server)
+    and server.journal.notices.has(notice)
+
+  saved_is_due(cluster.market, cluster.history, notice)
+  due_names_members(cluster.market, cluster.history, notice)
+}

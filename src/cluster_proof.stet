@@ -27,6 +27,9 @@ spec fn is_well_informed(market: Market, history: [Notice], node: Node) -> Bool 
   is_ledger_of(market, node.ledger)
     and (every notice in node.unsaved { is_due(market, history, notice) })
     and are_not_too_low(market, history, node.balances)
+    and every notice: Notice {
+      if node.is_done_with(notice) { history.has(notice) }
+    }
 }
 
 spec fn are_not_too_low(market: Market, history: [Notice], balances: [Int?]) -> Bool {
@@ -38,9 +41,10 @@ spec fn are_not_too_low(market: Market, history: [Notice], balances: [Int?]) -> 
 // The packet rests only on what's saved, so no crash can make it false.
 spec fn is_truthful(market: Market, history: [Notice], envelope: Envelope) -> Bool {
   match envelope.message {
-    :notice(notice) => is_due(market, history, notice)
+    :notice(notice) => is_due(market, history, notice) and envelope.to == notice.recipient()
+    :receipt(notice) => history.has(notice)
+    :question => true
     :balance(balance) => balance >= balance_of(market, history, envelope.from)
-    :receipt(_) | :question => true
   }
 }
 

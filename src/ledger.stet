@@ -41,6 +41,13 @@ pub spec fn Ledger.has_issued(self, notice: Notice) -> Bool {
   }
 }
 
+// The round can't end without this notice. It's an application to someone's current choice, or a
+// rejection.
+pub spec fn Ledger.stands_by(self, notice: Notice) -> Bool {
+  @has_issued(notice)
+    and (notice.kind is :rejection or @searches[notice.applicant.number].current() == notice.school)
+}
+
 pub fn Ledger.new(district: Size, members: District) -> Ledger {
   claim result.district == district and result.is_about(members)
   claim every notice: Notice { not result.has_received(notice) }
@@ -62,10 +69,17 @@ pub fn Ledger.has_received(self, notice: Notice) -> Bool {
 
 // Each applicant's application to their current choice.
 pub fn Ledger.current_applications(self) -> List<Notice> {
-  claim every notice in result { @has_issued(notice) }
+  claim every notice: Notice {
+    result.has(notice) == (notice.kind is :application and @stands_by(notice))
+  }
 
   var notices = List<Notice>()
   for number, search in @searches {
+    invariant every notice: Notice {
+      notices.has(notice)
+        == (notice.kind is :application and @stands_by(notice) and notice.applicant.number < number)
+    }
+
     if search.current() is some(school) {
       notices.push(application(ApplicantId { district: @district, number }, school))
     }
@@ -89,6 +103,11 @@ pub fn Ledger.receive(edit self, notice: Notice) -> Notice? {
   claim if result is some(next) { @has_issued(next) }
   claim every other: Notice {
     if (old self).has_issued(other) { @has_issued(other) }
+  }
+
+  // No notice that's needed goes unreported.
+  claim every other: Notice {
+    if @stands_by(other) { result == other or (old self).stands_by(other) }
   }
 
   match notice.kind {

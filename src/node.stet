@@ -30,12 +30,21 @@ pub type Node {
   claim every notice in @unconfirmed { @ledger.has_issued(notice) }
   claim every envelope in @outbox { is_backed_by(envelope, @ledger) }
 
-// The ledger bears out what this envelope says. Receipts and questions can't affect the result.
+// The node has stopped repeating a notice that the round needs. Only a receipt makes it do that.
+pub spec fn Node.is_done_with(self, notice: Notice) -> Bool {
+  @ledger.stands_by(notice) and not @unconfirmed.has(notice)
+}
+
+// The next `commit` will hand this over.
+pub spec fn Node.will_send(self, envelope: Envelope) -> Bool { @outbox.has(envelope) }
+
+// The ledger bears out what this envelope says.
 pub spec fn is_backed_by(envelope: Envelope, ledger: Ledger) -> Bool {
   envelope.from == ledger.district and match envelope.message {
-    :notice(notice) => ledger.has_issued(notice)
+    :notice(notice) => ledger.has_issued(notice) and envelope.to == notice.recipient()
+    :receipt(notice) => ledger.has_received(notice)
+    :question => true
     :balance(balance) => balance >= ledger.balance
-    :receipt(_) | :question => true
   }
 }
 
@@ -59,10 +68,15 @@ pub fn Node.start(
   claim result.unsaved.is_empty() and result.is_closed == journal.is_closed
   claim result.balances.size == district_count
     and every balance in result.balances { balance is none }
+  claim every notice: Notice { not result.is_done_with(notice) }
 
   // Receipts aren't saved, so every notice that the journal leads to has to go out again.
   var ledger = Ledger.new(district, members), unconfirmed = Set<Notice>()
   for notice in journal.notices {
+    invariant every other: Notice {
+      if other.kind is :rejection and ledger.stands_by(other) { unconfirmed.has(other) }
+    }
+
     if ledger.receive(notice) is some(next) and next.kind is :rejection { unconfirmed.add(next) }
   }
 
@@ -95,6 +109,12 @@ pub fn Node.receive(edit self, from: Size, message: Message) {
       and from < @balances.size
       and @balances == (old @balances).with_item_at(from, balance))
 
+  claim every notice: Notice {
+    if @is_done_with(notice) {
+      message == :receipt(notice) or (old self).is_done_with(notice)
+    }
+  }
+
   match message {
     :notice(notice) => {
       if not @ledger.has_received(notice) {
@@ -116,6 +136,25 @@ pub fn Node.receive(edit self, from: Size, message: Message) {
 // Asks again for all that the node is waiting for. Call it after a start, and then on a timer.
 pub fn Node.retry(edit self) {
   claim identical(self, Node { ..old self, outbox: @outbox })
+  claim every envelope: Envelope {
+    if (old self).will_send(envelope) { @will_send(envelope) }
+  }
+
+  // Until the round is closed, it repeats each notice that's needed and has had no receipt.
+  claim @is_closed or every notice: Notice {
+    if @ledger.stands_by(notice) and not @is_done_with(notice) {
+      @will_send(Envelope {
+        from: @ledger.district,
+        to: notice.recipient(),
+        message: :notice(notice),
+      })
+    }
+  }
+
+  claim @is_closed or every to in 0..@balances.size {
+    to == @ledger.district
+      or @will_send(Envelope { from: @ledger.district, to, message: :question })
+  }
 
   if @is_closed { return }
   from = @ledger.district
@@ -138,6 +177,8 @@ pub fn Node.commit(edit self, edit journal: Journal) -> List<Envelope> {
     and @balances == (old @balances).with_item_at(@ledger.district, @ledger.balance)
   claim @is_closed == (old @is_closed or add_up_to_zero(@balances))
   claim journal.is_closed == (old journal.is_closed or add_up_to_zero(@balances))
+  claim every envelope: Envelope { result.has(envelope) == (old self).will_send(envelope) }
+  claim every notice: Notice { @is_done_with(notice) == (old self).is_done_with(notice) }
 
   journal.notices.append(replace(edit @unsaved, []))
   @balances[@ledger.district] = @ledger.balance
