@@ -10,6 +10,7 @@ import ./balances { balance_never_rises, balance_of, is_over, over_is_settled, t
 import ./history {
   due_names_members, holds, is_due, is_lawful, is_within, saved_is_due, stays_due, stays_lawful,
 }
+import ./ledger { count_overflowed }
 import ./market { ApplicantId, Market, Placement, SchoolId }
 import ./node { Envelope, Journal, Node, add_up_to_zero, is_backed_by }
 import ./notice { Notice, application }
@@ -32,6 +33,10 @@ pub type Cluster {
   claim @servers.size == @market.districts.size and is_lawful(@market, @history)
   claim every district, server in @servers { is_sound(@market, @history, district, server) }
   claim every _, envelope in @packets { is_truthful(@market, @history, envelope) }
+  claim every number, envelope in @packets {
+    number < @sent_count and envelope.from < @servers.size and envelope.to < @servers.size
+  }
+
   claim every method { (old @history).is_prefix_of(@history) }
   // No crash or restart reopens a district's round.
   claim every method {
@@ -52,6 +57,10 @@ pub fn Cluster.is_running(self, district: Size) -> Bool { @servers[district].nod
 
 // Starts a district's node. It gets its own part of the market and its own journal, and no more.
 pub fn Cluster.start(edit self, district: Size) {
+  require district < @servers.size
+  claim never panics except [count_overflowed]
+  claim terminates
+
   edit server = @servers[district]
   members = @market.districts[district]
   server.node = Node.start(district, members, @market.districts.size, server.journal)
@@ -60,6 +69,10 @@ pub fn Cluster.start(edit self, district: Size) {
 // Stops a node, which loses its memory. If it was in the middle of a save, then the first
 // `written` of its unsaved notices have reached the disk.
 pub fn Cluster.crash(edit self, district: Size, written: Size) {
+  require district < @servers.size
+  claim never panics
+  claim terminates
+
   edit server = @servers[district]
   node = server.node.take() else return
   saved = node.unsaved.first_items(written)
@@ -70,18 +83,30 @@ pub fn Cluster.crash(edit self, district: Size, written: Size) {
 
 // Hands a packet to its node, if that's running. It can be delivered again until it's discarded.
 pub fn Cluster.deliver(edit self, packet: Int) {
-  envelope = @packets.get(packet) else panic("only a packet on the network can be delivered")
+  require @packets.has(packet)
+  claim never panics except [count_overflowed]
+  claim terminates
+
+  envelope = @packets[packet]
   if edit @servers[envelope.to].node is some(node) { node.receive(envelope.from, envelope.message) }
 }
 
 pub fn Cluster.discard(edit self, packet: Int) { _ = @packets.swap_remove(packet) }
 
 pub fn Cluster.retry(edit self, district: Size) {
+  require district < @servers.size
+  claim never panics
+  claim terminates
+
   if edit @servers[district].node is some(node) { node.retry() }
 }
 
 // Has a node save its work, and puts its messages on the network.
 pub fn Cluster.commit(edit self, district: Size) {
+  require district < @servers.size
+  claim never panics except [count_overflowed]
+  claim terminates
+
   edit server = @servers[district]
   edit node = server.node else return
   spec later = @history + node.unsaved
@@ -94,13 +119,14 @@ pub fn Cluster.commit(edit self, district: Size) {
   prove is_sound(@market, later, district, server)
   for envelope in envelopes {
     @packets[@sent_count] = envelope
-    @sent_count += 1
+    @sent_count = @sent_count.checked_add(1) else count_overflowed()
   }
 }
 
 // A district's offers, if its node is running and has made them final.
 pub fn Cluster.final_offers(self, district: Size) -> List<SchoolId?>? {
   require district < @servers.size
+  claim never panics
   claim (result is not none) == (@is_running(district) and @servers[district].journal.is_closed)
 
   // Each offer is the applicant's current choice, and nothing anywhere can change that any more.
@@ -118,6 +144,7 @@ pub fn Cluster.final_offers(self, district: Size) -> List<SchoolId?>? {
 
 // The result, once every district has final offers.
 pub fn Cluster.placement(self) -> Placement? {
+  claim never panics
   claim if result is some(placement) { is_applicant_optimal(@market, placement) }
   claim (result is not none)
     == every district in 0..@servers.size { @final_offers(district) is not none }

@@ -90,13 +90,24 @@ proof fn stays_well_informed(market: Market, history: [Notice], later: [Notice],
 // A node that has just saved all it knows may speak, and may close the round.
 proof fn may_speak(market: Market, history: [Notice], node: Node, envelopes: [Envelope]) {
   require is_ledger_of(market, node.ledger), is_saved(history, node.ledger)
+  require is_lawful(market, history)
   require every envelope in envelopes { is_backed_by(envelope, node.ledger) }
+  claim every envelope in envelopes {
+    envelope.message is not :notice(_) or envelope.to < market.districts.size
+  }
+
   claim every envelope in envelopes { is_truthful(market, history, envelope) }
   claim node.ledger.balance >= balance_of(market, history, node.ledger.district)
 
   balance_is_not_too_low(market, history, node.ledger)
   prove every envelope in envelopes { is_truthful(market, history, envelope) } by {
     if envelope.message is :notice(notice) { issued_is_due(market, history, node.ledger, notice) }
+  }
+
+  prove every envelope in envelopes {
+    envelope.message is not :notice(_) or envelope.to < market.districts.size
+  } by {
+    if envelope.message is :notice(notice) { due_names_members(market, history, notice) }
   }
 }
 

@@ -115,15 +115,21 @@ pub fn Ledger.receive(edit self, notice: Notice) -> Notice? {
       edit intake = @intakes[notice.school.number]
       filled_before = intake.filled
       rejected = intake.consider(notice.applicant)
-      @balance -= intake.filled - filled_before
+      @balance = @balance.checked_sub(intake.filled - filled_before) else count_overflowed()
       rejection(try rejected, notice.school)
     }
     :rejection => {
       edit search = @searches[notice.applicant.number]
       had_a_choice = search.current() is not none
       next = search.move_on(notice.school)
-      if had_a_choice and search.current() is none { @balance -= 1 }
+      if had_a_choice and search.current() is none {
+        @balance = @balance.checked_sub(1) else count_overflowed()
+      }
+
       application(notice.applicant, try next)
     }
   }
 }
+
+// This is the one panic that the cluster's claims allow. It would take 2^63 seats or packets.
+pub fn count_overflowed() -> never { panic("a count doesn't fit in 64 bits") }

@@ -4,7 +4,7 @@
 // repeats each notice of its own until it gets a receipt. It closes the round, which makes its
 // offers final, when the districts' balances add up to 0. Balances never rise, so a stale one can
 // only make it wait.
-import ./ledger { Ledger }
+import ./ledger { Ledger, count_overflowed }
 import ./market { District, SchoolId }
 import ./notice { Notice }
 
@@ -27,8 +27,12 @@ pub type Node {
   pub readonly balances: List<Int?>,  // the lowest that each district has reported
   pub readonly is_closed: Bool,
 }
+  claim @ledger.district < @balances.size
   claim every notice in @unconfirmed { @ledger.has_issued(notice) }
   claim every envelope in @outbox { is_backed_by(envelope, @ledger) }
+  claim every envelope in @outbox {
+    envelope.message is :notice(_) or envelope.to < @balances.size
+  }
 
 // The node has stopped repeating a notice that the round needs. Only a receipt makes it do that.
 pub spec fn Node.is_done_with(self, notice: Notice) -> Bool {
@@ -60,6 +64,7 @@ pub fn Node.start(
   district_count: Size,
   journal: Journal,
 ) -> Node {
+  proved require district < district_count
   claim result.ledger.district == district and result.ledger.is_about(members)
   claim every notice: Notice {
     result.ledger.has_received(notice) == journal.notices.has(notice)
@@ -87,6 +92,7 @@ pub fn Node.start(
 
 // This changes only the node's memory. Its answers wait for the next `commit`.
 pub fn Node.receive(edit self, from: Size, message: Message) {
+  proved require from < @balances.size
   claim @ledger.district == old @ledger.district and @is_closed == old @is_closed
   claim every members: District {
     if (old @ledger).is_about(members) { @ledger.is_about(members) }
@@ -173,8 +179,7 @@ pub fn Node.commit(edit self, edit journal: Journal) -> List<Envelope> {
   claim journal.notices == old journal.notices + old @unsaved and @unsaved.is_empty()
   claim identical(@ledger, old @ledger)
     and every envelope in result { is_backed_by(envelope, @ledger) }
-  claim @ledger.district < @balances.size
-    and @balances == (old @balances).with_item_at(@ledger.district, @ledger.balance)
+  claim @balances == (old @balances).with_item_at(@ledger.district, @ledger.balance)
   claim @is_closed == (old @is_closed or add_up_to_zero(@balances))
   claim journal.is_closed == (old journal.is_closed or add_up_to_zero(@balances))
   claim every envelope: Envelope { result.has(envelope) == (old self).will_send(envelope) }
@@ -198,6 +203,7 @@ pub fn Node.final_offers(self) -> List<SchoolId?>? {
 
 fn Node.send(edit self, to: Size, message: Message) {
   proved require is_backed_by(Envelope { from: @ledger.district, to, message }, @ledger)
+  proved require message is :notice(_) or to < @balances.size
 
   @outbox.push(Envelope { from: @ledger.district, to, message })
 }
@@ -206,6 +212,9 @@ fn nobody_is_looking(balances: [Int?]) -> Bool {
   claim result == add_up_to_zero(balances)
 
   var total = 0
-  for balance in balances { total += (balance else return false) }
+  for balance in balances {
+    total = total.checked_add(balance else return false) else count_overflowed()
+  }
+
   total == 0
 }
