@@ -66,6 +66,26 @@ pub proof fn balance_is_not_too_low(market: Market, history: [Notice], ledger: L
   }
 }
 
+pub proof fn balances_agree(market: Market, history: [Notice], ledger: Ledger) {
+  require is_ledger_of(market, ledger), is_saved(history, ledger), is_up_to_date(history, ledger)
+  claim ledger.balance == balance_of(market, history, ledger.district)
+
+  applicants = applicants_in(market, ledger.district)
+  prove every i, search in ledger.searches {
+    search.current() == current_choice(market, history, applicants[i])
+  } by {
+    choices_agree(market, history, ledger, applicants[i])
+  }
+
+  schools = schools_in(market, ledger.district)
+  prove every i, intake in ledger.intakes {
+    intake.filled == filled_seats(market, history, schools[i])
+  } by {
+    prove count_applied(intake.ranking.order, intake.applied)
+      == application_count(history, intake.ranking.order, schools[i])
+  }
+}
+
 pub proof fn choices_agree(
   market: Market,
   history: [Notice],

@@ -6,7 +6,7 @@ import ./history { application_count, holds, is_lawful, is_within }
 import ./market { ApplicantId, Market, SchoolId }
 import ./notice { Notice }
 import ./outcome { current_choice, holds_all_that_fit, holds_only_current_choice, is_settled }
-import ./stability { has_applicant, ranking_of, seats_of }
+import ./stability { has_applicant, has_school, ranking_of, seats_of }
 
 pub spec fn is_over(market: Market, history: [Notice]) -> Bool {
   total_balance(market, history, market.districts.size) <= 0
@@ -50,6 +50,12 @@ pub spec fn applicants_in(market: Market, district: Size) -> [ApplicantId] {
 }
 
 pub spec fn schools_in(market: Market, district: Size) -> [SchoolId] {
+  claim every id: SchoolId {
+    if id.district == district and has_school(market, id) {
+      id.number < result.size and result[id.number] == id and result.has(id)
+    }
+  }
+
   members = market.districts.get(district) else return []
   range_list(0, members.schools.size).map(number => SchoolId { district, number })
 }
@@ -91,13 +97,39 @@ pub proof fn over_is_settled(market: Market, history: [Notice]) {
   claim is_settled(market, history)
 
   applicants = all_applicants(market, market.districts.size)
-  schools = all_schools(market, market.districts.size)
   total_is_over_everyone(market, history, market.districts.size)
+  filled_is_seated(market, history)
+  prove every applicant in applicants {
+    current_choice(market, history, applicant) is none or is_seated(market, history, applicant)
+  }
+}
+
+// So the nodes never wait for a sum that can't come.
+pub proof fn settled_adds_up_to_zero(market: Market, history: [Notice]) {
+  require is_lawful(market, history), is_settled(market, history)
+  claim total_balance(market, history, market.districts.size) == 0
+
+  applicants = all_applicants(market, market.districts.size)
+  total_is_over_everyone(market, history, market.districts.size)
+  filled_is_seated(market, history)
+  prove every applicant in applicants {
+    (current_choice(market, history, applicant) is not none)
+      == is_seated(market, history, applicant)
+  }
+}
+
+proof fn filled_is_seated(market: Market, history: [Notice]) {
+  require is_lawful(market, history)
+
+  spec applicants = all_applicants(market, market.districts.size)
+  spec schools = all_schools(market, market.districts.size)
+  claim filled_count(market, history, schools)
+    == applicants.count(applicant => is_seated(market, history, applicant))
 
   // Count the seats that are held by school, and then by applicant.
   prove every school in schools {
     filled_seats(market, history, school)
-      <= applicants.count(applicant => holds(market, history, applicant, school))
+      == applicants.count(applicant => holds(market, history, applicant, school))
   } by {
     holders_are_listed(market, history, applicants, school)
   }
@@ -105,19 +137,14 @@ pub proof fn over_is_settled(market: Market, history: [Notice]) {
   count_by_applicant(market, history, applicants, schools)
   prove every applicant in applicants {
     schools.count(school => holds(market, history, applicant, school))
-      <= Int(is_seated(market, history, applicant))
+      == Int(is_seated(market, history, applicant))
   } by {
-    one_seat_at_most(market, history, applicant, schools)
+    one_seat_if_seated(market, history, applicant, schools)
   }
 
-  prove filled_count(market, history, schools) <= schools.sum(
+  prove filled_count(market, history, schools) == schools.sum(
     school => applicants.count(applicant => holds(market, history, applicant, school))
   )
-  prove filled_count(market, history, schools)
-    <= applicants.count(applicant => is_seated(market, history, applicant))
-  prove every applicant in applicants {
-    current_choice(market, history, applicant) is none or is_seated(market, history, applicant)
-  }
 }
 
 spec fn is_seated(market: Market, history: [Notice], applicant: ApplicantId) -> Bool {
@@ -127,6 +154,7 @@ spec fn is_seated(market: Market, history: [Notice], applicant: ApplicantId) -> 
 
 // The applicants of the first `count` districts.
 spec fn all_applicants(market: Market, count: Size) -> [ApplicantId] {
+  claim result.all_distinct(id => id) and every id in result { id.district < count }
   claim every id: ApplicantId {
     if id.district < count and has_applicant(market, id) { result.has(id) }
   }
@@ -140,6 +168,9 @@ spec fn all_applicants(market: Market, count: Size) -> [ApplicantId] {
 
 spec fn all_schools(market: Market, count: Size) -> [SchoolId] {
   claim result.all_distinct(id => id) and every id in result { id.district < count }
+  claim every id: SchoolId {
+    if id.district < count and has_school(market, id) { result.has(id) }
+  }
 
   if count == 0 {
     []
@@ -162,24 +193,22 @@ proof fn holders_are_listed(
   applicants: [ApplicantId],
   school: SchoolId,
 ) {
-  require is_lawful(market, history)
+  require is_lawful(market, history), applicants.all_distinct(id => id)
   require every id: ApplicantId {
     if has_applicant(market, id) { applicants.has(id) }
   }
 
   claim filled_seats(market, history, school)
-    <= applicants.count(applicant => holds(market, history, applicant, school))
+    == applicants.count(applicant => holds(market, history, applicant, school))
 
   ranking = ranking_of(market, school)
   holders = ranking.filter(applicant => holds(market, history, applicant, school))
   holds_all_that_fit(market, history, school, ranking.size)
   prove every holder in holders { applicants.has(holder) }
 
-  pigeonhole(
-    holders,
-    holder => holder,
-    applicants.filter(applicant => holds(market, history, applicant, school)),
-  )
+  listed = applicants.filter(applicant => holds(market, history, applicant, school))
+  pigeonhole(holders, holder => holder, listed)
+  pigeonhole(listed, holder => holder, holders)
 }
 
 proof fn count_by_applicant(
@@ -196,15 +225,19 @@ proof fn count_by_applicant(
     )
 }
 
-proof fn one_seat_at_most(
+proof fn one_seat_if_seated(
   market: Market,
   history: [Notice],
   applicant: ApplicantId,
   schools: [SchoolId],
 ) {
   require is_lawful(market, history), schools.all_distinct(id => id)
+  require every id: SchoolId {
+    if has_school(market, id) { schools.has(id) }
+  }
+
   claim schools.count(school => holds(market, history, applicant, school))
-    <= Int(is_seated(market, history, applicant))
+    == Int(is_seated(market, history, applicant))
 
   prove every school in schools {
     if holds(market, history, applicant, school) {
