@@ -1,6 +1,6 @@
 // How a node's ledger relates to the history of the whole round. Only claims use this module.
 import ./balances { applicants_in, balance_of, filled_seats, schools_in }
-import ./history { application_count, holds, is_due, is_lawful, saved_is_due }
+import ./history { application_count, due_names_members, holds, is_due, is_lawful, saved_is_due }
 import ./intake { count_applied }
 import ./ledger { Ledger }
 import ./market { ApplicantId, Market, SchoolId }
@@ -34,6 +34,26 @@ pub proof fn issued_is_due(market: Market, history: [Notice], ledger: Ledger, no
     intake = ledger.intakes[school.number]
     if intake.ranking.order.find(applicant) is some(rank) {
       applications_are_saved(history, ledger, school, intake.ranking.order[..rank])
+    }
+  }
+}
+
+// The converse. Whatever the round needs next, its sender knows that it has to send.
+pub proof fn due_is_issued(market: Market, history: [Notice], ledger: Ledger, notice: Notice) {
+  require is_lawful(market, history), is_ledger_of(market, ledger), is_up_to_date(history, ledger)
+  require is_due(market, history, notice), notice.sender() == ledger.district
+  require notice.kind is :rejection
+    or not ledger.has_received(rejection(notice.applicant, notice.school))
+  claim ledger.stands_by(notice)
+
+  (applicant, school) = (notice.applicant, notice.school)
+  due_names_members(market, history, notice)
+  if notice.kind is :rejection {
+    intake = ledger.intakes[school.number]
+    if intake.ranking.order.find(applicant) is some(rank) {
+      prove every rival in intake.ranking.order[..rank] {
+        if history.has(application(rival, school)) { intake.applied.has(rival) }
+      }
     }
   }
 }

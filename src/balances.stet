@@ -153,7 +153,7 @@ spec fn is_seated(market: Market, history: [Notice], applicant: ApplicantId) -> 
 }
 
 // The applicants of the first `count` districts.
-spec fn all_applicants(market: Market, count: Size) -> [ApplicantId] {
+pub spec fn all_applicants(market: Market, count: Size) -> [ApplicantId] {
   claim result.all_distinct(id => id) and every id in result { id.district < count }
   claim every id: ApplicantId {
     if id.district < count and has_applicant(market, id) { result.has(id) }

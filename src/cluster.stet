@@ -3,8 +3,8 @@
 part cluster_guarantees, cluster_proof
 
 import ./agreement {
-  balance_is_not_too_low, choices_agree, held_is_current, holders_agree, is_ledger_of, is_saved,
-  issued_is_due,
+  balance_is_not_too_low, choices_agree, due_is_issued, held_is_current, holders_agree,
+  is_ledger_of, is_saved, issued_is_due,
 }
 import ./balances { balance_never_rises, balance_of, is_over, over_is_settled, total_never_rises }
 import ./history {
@@ -13,10 +13,9 @@ import ./history {
 import ./ledger { count_overflowed }
 import ./market { ApplicantId, Market, Placement, SchoolId }
 import ./node { Envelope, Journal, Node, add_up_to_zero, is_backed_by }
-import ./notice { Notice, application }
+import ./notice { Notice, application, rejection }
 import ./outcome {
-  current_choice, is_settled, holds_only_current_choice, nothing_is_pending, settled_is_complete,
-  settled_is_optimal,
+  current_choice, is_settled, nothing_is_pending, settled_is_complete, settled_is_optimal,
 }
 import ./stability { has_applicant, has_school, is_applicant_optimal, seats_of }
 

@@ -107,3 +107,25 @@ pub proof fn no_notice_is_given_up(cluster: Cluster, district: Size, notice: Not
   saved_is_due(cluster.market, cluster.history, notice)
   due_names_members(cluster.market, cluster.history, notice)
 }
+
+// Each notice that the rules call for has been saved, or else its sender's next retry repeats it.
+pub proof fn what_is_due_is_repeated(cluster: Cluster, notice: Notice) {
+  require is_due(cluster.market, cluster.history, notice), not cluster.history.has(notice)
+  claim notice.sender() < cluster.servers.size and notice.recipient() < cluster.servers.size
+  claim if cluster.servers[notice.sender()].node is some(node) {
+    not node.is_closed and node.ledger.stands_by(notice) and not node.is_done_with(notice)
+  }
+
+  (market, history) = (cluster.market, cluster.history)
+  due_names_members(market, history, notice)
+  if is_over(market, history) {
+    over_is_settled(market, history)
+    nothing_is_pending(market, history, notice)
+  }
+
+  if cluster.servers[notice.sender()].node is some(node) {
+    answer = rejection(notice.applicant, notice.school)
+    if history.has(answer) { saved_is_due(market, history, answer) }
+    due_is_issued(market, history, node.ledger, notice)
+  }
+}

@@ -15,6 +15,14 @@ pub fn rejection(applicant: ApplicantId, school: SchoolId) -> Notice {
   Notice { kind: :rejection, applicant, school }
 }
 
+// The district that has to send it.
+pub spec fn Notice.sender(self) -> Size {
+  match @kind {
+    :application => @applicant.district
+    :rejection => @school.district
+  }
+}
+
 // The district that has to act on it.
 pub fn Notice.recipient(self) -> Size {
   match @kind {
