@@ -1,12 +1,15 @@
 // Every district's node and disk, and the packets between them. Its methods are all the things that
 // can happen, and its caller chooses their order.
-part cluster_guarantees, cluster_proof
+part cluster_guarantees, cluster_proof, cluster_calm
 
 import ./agreement {
-  balance_is_not_too_low, choices_agree, due_is_issued, held_is_current, holders_agree,
-  is_ledger_of, is_saved, issued_is_due,
+  balance_is_not_too_low, balances_agree, choices_agree, due_is_issued, held_is_current,
+  holders_agree, is_ledger_of, is_saved, issued_is_due,
 }
-import ./balances { balance_never_rises, balance_of, is_over, over_is_settled, total_never_rises }
+import ./balances {
+  balance_never_rises, balance_of, is_over, over_is_settled, settled_adds_up_to_zero, total_balance,
+  total_never_rises,
+}
 import ./history {
   due_names_members, holds, is_due, is_lawful, is_within, saved_is_due, stays_due, stays_lawful,
 }
@@ -105,6 +108,12 @@ pub fn Cluster.commit(edit self, district: Size) {
   require district < @servers.size
   claim never panics except [count_overflowed]
   claim terminates
+  claim every number, envelope in old @packets { @packets.get(number) == envelope }
+  claim if (old @servers)[district].node is some(node) {
+    @history == old @history + node.unsaved and every envelope: Envelope {
+      if node.will_send(envelope) { is_on_network(self, envelope) }
+    }
+  }
 
   edit server = @servers[district]
   edit node = server.node else return
@@ -116,7 +125,11 @@ pub fn Cluster.commit(edit self, district: Size) {
   proof may_speak(@market, later, node, envelopes)
   proof may_close(@market, later, node.balances)
   prove is_sound(@market, later, district, server)
-  for envelope in envelopes {
+  for at, envelope in envelopes {
+    invariant every number, sent in old @packets { @packets.get(number) == sent }
+    invariant @sent_count == old @sent_count + at
+      and every i in 0..at { @packets.get(old @sent_count + i) == envelopes[i] }
+
     @packets[@sent_count] = envelope
     @sent_count = @sent_count.checked_add(1) else count_overflowed()
   }

@@ -121,6 +121,20 @@ pub fn Node.receive(edit self, from: Size, message: Message) {
     }
   }
 
+  claim every envelope: Envelope {
+    if (old self).will_send(envelope) { @will_send(envelope) }
+  }
+
+  // It answers every time, even after the round is closed, and keeps the lowest balance it's told.
+  claim match message {
+    :notice(notice) =>
+      @will_send(Envelope { from: @ledger.district, to: from, message: :receipt(notice) })
+    :receipt(notice) => @is_done_with(notice) or not @ledger.stands_by(notice)
+    :question =>
+      @will_send(Envelope { from: @ledger.district, to: from, message: :balance(@ledger.balance) })
+    :balance(balance) => @balances[from] == min(balance, (old @balances)[from] else balance)
+  }
+
   match message {
     :notice(notice) => {
       if not @ledger.has_received(notice) {
