@@ -1,6 +1,6 @@
 // Every district's node and disk, and the packets between them. Its methods are all the things that
 // can happen, and its caller chooses their order.
-part cluster_guarantees, cluster_proof, cluster_calm
+part cluster_guarantees, cluster_proof, cluster_calm, cluster_ending, cluster_errands
 
 import ./agreement {
   balance_is_not_too_low, balances_agree, choices_agree, due_is_issued, held_is_current,
@@ -20,6 +20,7 @@ import ./notice { Notice, application, rejection }
 import ./outcome {
   current_choice, is_settled, nothing_is_pending, settled_is_complete, settled_is_optimal,
 }
+import ./progress { choice_count, saving_all_uses_one_up, unused_count }
 import ./stability { has_applicant, has_school, is_applicant_optimal, seats_of }
 
 // `node` is none from a crash until the restart.

@@ -1,0 +1,206 @@
+// Why the round ends. Each errand is a few hops from done, no calm step sets it back, and every lap
+// has a step that takes it a hop further.
+part of cluster
+
+type Errand =
+  | tell(Notice)               // Get this notice saved.
+  | ask(from: Size, to: Size)  // Learn another district's last balance.
+  | close(district: Size)
+
+spec fn is_under_way(cluster: Cluster, errand: Errand) -> Bool {
+  count = cluster.servers.size
+  match errand {
+    :tell(notice) => is_due(cluster.market, cluster.history, notice)
+    :ask(from, to) =>
+      is_over(cluster.market, cluster.history) and from < count and to < count and from != to
+    :close(district) => district < count and may_close_now(cluster, district)
+  }
+}
+
+spec fn hops_left(cluster: Cluster, errand: Errand) -> Int {
+  claim 0 <= result <= 5
+
+  match errand {
+    :tell(notice) => {
+      if cluster.history.has(notice) { return 0 }
+      if has_received(cluster, notice) { return 1 }
+      1 + distance(cluster, envelope_for(notice))
+    }
+    :ask(from, to) => {
+      if knows(cluster, from, to) { return 0 }
+      answer = distance(cluster, answer_from(cluster, to, from))
+      if answer < 3 { answer } else { 2 + distance(cluster, question_for(from, to)) }
+    }
+    :close(district) => Int(not is_closed(cluster, district))
+  }
+}
+
+// An envelope is on the network, or in an outbox, or has to wait for a retry.
+spec fn distance(cluster: Cluster, envelope: Envelope) -> Int {
+  if is_on_network(cluster, envelope) { return 1 }
+  if is_in_outbox(cluster, envelope) { 2 } else { 3 }
+}
+
+// This step would take the errand a hop further.
+spec fn waits_for(cluster: Cluster, errand: Errand, step: CalmStep) -> Bool {
+  hops = hops_left(cluster, errand)
+  hops > 0 and match errand {
+    :tell(notice) if hops == 1 => step == :commit(notice.recipient())
+    :tell(notice) => moves(cluster, envelope_for(notice), step)
+    :ask(from, to) if hops < 3 => moves(cluster, answer_from(cluster, to, from), step)
+    :ask(from, to) => moves(cluster, question_for(from, to), step)
+    :close(district) => step == :commit(district)
+  }
+}
+
+spec fn moves(cluster: Cluster, envelope: Envelope, step: CalmStep) -> Bool {
+  match step {
+    :arrive(packet) => cluster.packets.get(packet) == envelope
+    :commit(district) => district == envelope.from and distance(cluster, envelope) == 2
+    :retry(district) => district == envelope.from and distance(cluster, envelope) == 3
+  }
+}
+
+// Each errand that was under way is done, or this many hops further.
+spec fn has_advanced(start: Cluster, now: Cluster, hops: Int) -> Bool {
+  now.market == start.market and is_within(start.history, now.history) and every errand: Errand {
+    if is_under_way(start, errand) {
+      is_under_way(now, errand)
+        and hops_left(now, errand) <= max(0, hops_left(start, errand) - hops)
+    }
+  }
+}
+
+// The errand has advanced in this lap, or the step that it waits for is still to come.
+spec fn is_on_course(start: Cluster, now: Cluster, errand: Errand, rest: [CalmStep]) -> Bool {
+  is_under_way(now, errand)
+    and hops_left(now, errand) <= hops_left(start, errand)
+    and (hops_left(now, errand) <= max(0, hops_left(start, errand) - 1)
+      or any step in rest { waits_for(now, errand, step) })
+}
+
+// The stages are each new notice, then hearing the last balances, and then closing.
+spec fn stages_left(cluster: Cluster) -> Int {
+  claim 0 <= result <= 2 * choice_count(cluster.market) + 2
+
+  count = cluster.servers.size
+  if every district in 0..count { is_closed(cluster, district) } { return 0 }
+  if every district in 0..count { may_close_now(cluster, district) } { return 1 }
+  if is_over(cluster.market, cluster.history) { return 2 }
+  2 + unused_count(cluster.market, cluster.history)
+}
+
+proof fn a_lap_serves_every_errand(cluster: Cluster, errand: Errand, steps: [CalmStep]) {
+  require is_under_way(cluster, errand)
+  require cluster.is_lap(steps)
+  claim is_on_course(cluster, cluster, errand, steps)
+
+  match errand {
+    :tell(notice) => {
+      due_names_members(cluster.market, cluster.history, notice)
+      prove gives_turn(steps, notice.recipient())
+      some_step_moves(cluster, envelope_for(notice), steps)
+    }
+    :ask(from, to) => {
+      some_step_moves(cluster, answer_from(cluster, to, from), steps)
+      some_step_moves(cluster, question_for(from, to), steps)
+    }
+    :close(district) => { prove gives_turn(steps, district) }
+  }
+}
+
+proof fn some_step_moves(cluster: Cluster, envelope: Envelope, steps: [CalmStep]) {
+  require gives_turn(steps, envelope.from)
+  require every packet, _ in cluster.packets { steps.has(:arrive(packet)) }
+  claim any step in steps { moves(cluster, envelope, step) }
+}
+
+proof fn stays_on_course(
+  start: Cluster,
+  before: Cluster,
+  after: Cluster,
+  errand: Errand,
+  rest: [CalmStep],
+) {
+  require rest.size > 0, all_are_running(before), is_on_course(start, before, errand, rest)
+  require loses_nothing(before, after, rest[0]), has_its_effect(before, after, rest[0])
+  claim is_on_course(start, after, errand, rest[1..])
+
+  step_is_fair(before, after, rest[0], errand, rest[0])
+  if rest.find_where(step => waits_for(before, errand, step)) is some(i) {
+    step_is_fair(before, after, rest[0], errand, rest[i])
+    prove i == 0 or rest[1..][i - 1] == rest[i]
+  }
+}
+
+// A step sets no errand back. If it doesn't advance one, the step that would have is still awaited.
+proof fn step_is_fair(
+  before: Cluster,
+  after: Cluster,
+  step: CalmStep,
+  errand: Errand,
+  awaited: CalmStep,
+) {
+  require all_are_running(before), is_under_way(before, errand)
+  require loses_nothing(before, after, step), has_its_effect(before, after, step)
+  claim is_under_way(after, errand)
+  claim hops_left(after, errand) <= hops_left(before, errand)
+  claim if waits_for(before, errand, awaited)
+      and hops_left(after, errand) == hops_left(before, errand) {
+    awaited != step and waits_for(after, errand, awaited)
+  }
+
+  match errand {
+    :tell(notice) => {
+      stays_due(before.market, before.history, after.history, notice)
+      due_names_members(before.market, before.history, notice)
+      comes_no_further(before, after, step, envelope_for(notice))
+    }
+    :ask(from, to) => {
+      comes_no_further(before, after, step, answer_from(before, to, from))
+      comes_no_further(before, after, step, question_for(from, to))
+    }
+    :close(_) => {}
+  }
+}
+
+proof fn comes_no_further(before: Cluster, after: Cluster, step: CalmStep, envelope: Envelope) {
+  require loses_nothing(before, after, step)
+  claim distance(after, envelope) <= distance(before, envelope)
+    or (step is :arrive(packet) and before.packets.get(packet) == envelope)
+}
+
+proof fn advances_add_up(start: Cluster, before: Cluster, after: Cluster, hops: Int) {
+  require has_advanced(start, before, hops), has_advanced(before, after, 1)
+  claim has_advanced(start, after, hops + 1)
+}
+
+proof fn five_laps_finish_a_stage(start: Cluster, now: Cluster) {
+  require has_advanced(start, now, 5)
+  claim stages_left(now) <= max(0, stages_left(start) - 1)
+
+  (market, count) = (start.market, start.servers.size)
+  total_never_rises(market, start.history, now.history, count)
+  if is_over(market, start.history) {
+    prove every from in 0..count {
+      every to in 0..count { to == from or knows(now, from, to) }
+    } by {
+      prove to == from or is_under_way(start, :ask(from, to))
+    }
+
+    prove every district in 0..count {
+      not may_close_now(start, district) or is_closed(now, district)
+    } by {
+      prove is_under_way(start, :close(district)) == may_close_now(start, district)
+    }
+  } else {
+    if is_settled(market, start.history) { settled_adds_up_to_zero(market, start.history) }
+    prove every notice: Notice {
+      if is_due(market, start.history, notice) { now.history.has(notice) }
+    } by {
+      prove is_under_way(start, :tell(notice))
+    }
+
+    saving_all_uses_one_up(market, start.history, now.history)
+  }
+}
