@@ -1,5 +1,6 @@
 // These tests run the real main on a simulated machine.
 import server/scenarios { CommandResult, run_command, start_command }
+import ./samples
 
 const valley: Str = embed "../examples/valley.txt"
 const valley_placement = "ann: oak\nbo: elm\ncy: oak\ndee: ash\neve: pine\nfay: no seat\n"
@@ -26,6 +27,33 @@ test "run prints the same placement, and says what it went through" with scenari
     calm = run_command("run valley --calm-after 0")
     expect calm.stdout == valley_placement
     expect calm.stderr.ends_with("lost 0, repeated 0, crashes 0)\n")
+  })
+}
+
+test "run and solve name the right school for each applicant of any market" (seed: u32)
+    with scenarios {
+  drawn = samples.crowded_market(seed)
+  var lines = ""
+  for district, seats in one_machine.solve(drawn) {
+    for number, seat in seats {
+      lines.add("{drawn.districts[district].applicants[number].name}: ")
+      lines.add(
+        if seat is some(id) {
+          drawn.districts[id.district].schools[id.number].name[..]
+        } else {
+          "no seat"
+        }
+      )
+      lines.add("\n")
+    }
+  }
+
+  with_tool(() => {
+    scenarios.write_file("drawn", samples.file_text(drawn))
+    for command in ["solve drawn", "run drawn --seed {seed} --calm-after 50"] {
+      result = run_command(command)
+      expect result.exit_code == 0 and result.stdout == lines
+    }
   })
 }
 

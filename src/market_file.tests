@@ -1,3 +1,5 @@
+import ./samples
+
 test "a ranking can name someone in a later district" {
   parsed = parse("""
     # Two districts
@@ -20,6 +22,11 @@ test "a ranking can name someone in a later district" {
   expect parsed.school(elm).seats == 0 and parsed.school(elm).ranking.order.is_empty()
   expect parsed.applicant(ann).choices.order == [elm, oak]
   expect parsed.applicant(bo).name == "bo" and parsed.applicant(bo).choices.order == [oak]
+}
+
+test "a market that's written out reads back the same" (seed: u32) {
+  drawn = samples.crowded_market(seed)
+  expect parse(samples.file_text(drawn)) == drawn
 }
 
 expect parse("").districts.is_empty()

@@ -79,3 +79,24 @@ fn random_ranking<T: Key + Copy>(edit rng: random.Rng, everyone: [T]) -> Ranking
   rng.shuffle(edit order)
   Ranking.of(order) else panic("everyone is listed once")
 }
+
+// The market as a file. A district's schools and applicants come in a mixed order.
+pub fn file_text(market: Market) -> Text {
+  var text = ""
+  for members in market.districts {
+    text.add("district {members.name}\n")
+    for number in 0..max(members.applicants.size, members.schools.size) {
+      if members.applicants.get(number) is some(applicant) {
+        names = applicant.choices.order.map(id => copy market.school(id).name)
+        text.add("applicant {applicant.name}: {names.join(" ")}\n")
+      }
+
+      if members.schools.get(number) is some(school) {
+        names = school.ranking.order.map(id => copy market.applicant(id).name)
+        text.add("school {school.name} {school.seats}: {names.join(" ")}\n")
+      }
+    }
+  }
+
+  text
+}
