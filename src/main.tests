@@ -77,6 +77,7 @@ test "run replays each seed of a sweep" with scenarios {
     }
 
     expect run_command("sweep valley --loss 40 --runs 3") == CommandResult { stdout: replays }
+    expect run_command("sweep valley --calm-after 0").stdout.lines().size == 100
   })
 }
 

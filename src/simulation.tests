@@ -1,4 +1,5 @@
 import ./cluster
+import ./market_file
 import ./one_machine
 import ./samples
 
@@ -171,5 +172,57 @@ test "the trace and the counts say what really happened to the cluster" (seed: u
     lost: fate_count(events, :lost),
     repeated: fate_count(events, :repeated),
     crashes: events.count(pair => pair.1 is :crashed(_, _, _)),
+  }
+}
+
+test "at 100 percent, no packet and no turn escapes before the calm" {
+  market = samples.chain_market(4)
+  lossy = events_of(market, Faults { loss: 100 }, 1).filter(pair => pair.0 < 500)
+  expect fate_count(lossy, :lost) == fate_count(lossy, :sent) > 0
+
+  faults = Faults { repeat: 100, calm_after: 100 }
+  echoing = events_of(market, faults, 1).filter(pair => pair.0 < 100)
+  arrivals = fate_count(echoing, :delivered) + fate_count(echoing, :missed)
+  expect fate_count(echoing, :repeated) == arrivals > 0
+
+  crashing = events_of(market, Faults { crash: 100 }, 1).filter(pair => pair.0 < 500)
+  expect crashing.all(pair => pair.1 is :started(_) | :crashed(_, _, _))
+}
+
+test "a repeat can come after several retries, however slow the network is" {
+  faults = Faults { delay: each(5, 200), calm_after: u32.max_value() }
+  var repeated_at = Map<Int, Int>(), longest = 0
+  for (tick, event) in events_of(samples.chain_market(4), faults, 1) {
+    if event is :packet(fate, number, _) {
+      if repeated_at.swap_remove(number) is some(start) { longest = max(longest, tick - start) }
+      if fate is :repeated { repeated_at[number] = tick }
+    }
+  }
+
+  expect longest > 3 * faults.retry_period()
+}
+
+test "a crash can come before, during or after a long save" {
+  var shares = Set<Int>()
+  for seed in 0..30 {
+    for (_, event) in events_of(
+      samples.random_market(2, 30, 4),
+      Faults { crash: 30, delay: 1 },
+      seed,
+    ) {
+      if event is :crashed(_, written, unsaved) and unsaved >= 6 {
+        shares.add(if written == 0 { 0 } else if written < unsaved { 1 } else { 2 })
+      }
+    }
+  }
+
+  expect shares.size == 3
+}
+
+// With no choices to make, the deadline has the least time to spare.
+test "the deadline waits for nodes that are still down when the calm begins" {
+  market = market_file.parse("district a\ndistrict b\ndistrict c")
+  for seed in 0..100 {
+    expect_good_round(market, Faults { crash: 100, calm_after: 2 }, seed)
   }
 }

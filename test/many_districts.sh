@@ -23,3 +23,7 @@ for attempt in first second; do
 done
 
 diff first second
+
+# With no stormy ticks to use, the whole chain has to fit in the time that's allowed after the calm.
+"$PROGRAM" run market --delay 1 --calm-after 0 > placed
+diff expected placed

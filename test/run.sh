@@ -13,3 +13,13 @@ code=0
 "$PROGRAM" solve missing 2> err || code=$?
 test "$code" = 2
 grep -q 'no such file or folder' err
+
+# A placement that couldn't be written isn't reported as a success.
+if [ -c /dev/full ]; then
+  for command in solve run sweep; do
+    code=0
+    "$PROGRAM" "$command" "$valley" > /dev/full 2> err || code=$?
+    test "$code" = 3
+    grep -q 'the output is incomplete' err
+  done
+fi
