@@ -1,6 +1,6 @@
 // How a node's ledger relates to the history of the whole round. Only claims use this module.
 import ./balances { applicants_in, balance_of, filled_seats, schools_in }
-import ./history { application_count, due_names_members, holds, is_due, is_lawful, saved_is_due }
+import ./history { application_count, holds, is_due, is_lawful, saved_is_due }
 import ./intake { count_applied }
 import ./ledger { Ledger }
 import ./market { ApplicantId, Market, SchoolId }
@@ -47,7 +47,6 @@ pub proof fn due_is_issued(market: Market, history: [Notice], ledger: Ledger, no
   claim ledger.stands_by(notice)
 
   (applicant, school) = (notice.applicant, notice.school)
-  due_names_members(market, history, notice)
   if notice.kind is :rejection {
     intake = ledger.intakes[school.number]
     if intake.ranking.order.find(applicant) is some(rank) {
@@ -100,9 +99,6 @@ pub proof fn balances_agree(market: Market, history: [Notice], ledger: Ledger) {
   schools = schools_in(market, ledger.district)
   prove every i, intake in ledger.intakes {
     intake.filled == filled_seats(market, history, schools[i])
-  } by {
-    prove count_applied(intake.ranking.order, intake.applied)
-      == application_count(history, intake.ranking.order, schools[i])
   }
 }
 
@@ -129,11 +125,6 @@ pub proof fn holders_agree(market: Market, history: [Notice], ledger: Ledger, sc
 
   prove every applicant: ApplicantId {
     intake.applied.has(applicant) == history.has(application(applicant, school))
-  }
-
-  prove every end in 0..=intake.ranking.order.size {
-    count_applied(intake.ranking.order[..end], intake.applied)
-      == application_count(history, intake.ranking.order[..end], school)
   }
 }
 

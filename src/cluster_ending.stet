@@ -29,9 +29,7 @@ pub fn Cluster.run_laps(edit self, laps: [List<CalmStep>]) -> Bool {
     invariant stages_left(mark) <= max(0, 2 * choice_count(@market) + 2 - at / 5)
 
     if not @is_lap(lap) { return false }
-    spec before = self
     @run_lap(lap)
-    proof advances_add_up(mark, before, self, at % 5)
     proof if at % 5 == 4 { five_laps_finish_a_stage(mark, self) }
     spec mark = if at % 5 == 4 { self } else { mark }
   }

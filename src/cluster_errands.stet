@@ -97,7 +97,6 @@ proof fn a_lap_serves_every_errand(cluster: Cluster, errand: Errand, steps: [Cal
 
   match errand {
     :tell(notice) => {
-      due_names_members(cluster.market, cluster.history, notice)
       prove gives_turn(steps, notice.recipient())
       some_step_moves(cluster, envelope_for(notice), steps)
     }
@@ -127,9 +126,10 @@ proof fn stays_on_course(
   claim is_on_course(start, after, errand, rest[1..])
 
   step_is_fair(before, after, rest[0], errand, rest[0])
+
+  // If the errand hasn't advanced, this wasn't the step that it waits for, so that's still to come.
   if rest.find_where(step => waits_for(before, errand, step)) is some(i) {
     step_is_fair(before, after, rest[0], errand, rest[i])
-    prove i == 0 or rest[1..][i - 1] == rest[i]
   }
 }
 
@@ -150,29 +150,17 @@ proof fn step_is_fair(
     awaited != step and waits_for(after, errand, awaited)
   }
 
-  match errand {
-    :tell(notice) => {
-      stays_due(before.market, before.history, after.history, notice)
-      due_names_members(before.market, before.history, notice)
-      comes_no_further(before, after, step, envelope_for(notice))
-    }
-    :ask(from, to) => {
-      comes_no_further(before, after, step, answer_from(before, to, from))
-      comes_no_further(before, after, step, question_for(from, to))
-    }
-    :close(_) => {}
+  if errand is :tell(notice) {
+    stays_due(before.market, before.history, after.history, notice)
+    due_names_members(before.market, before.history, notice)
+    is_not_set_back(before, after, step, envelope_for(notice))
   }
 }
 
-proof fn comes_no_further(before: Cluster, after: Cluster, step: CalmStep, envelope: Envelope) {
+proof fn is_not_set_back(before: Cluster, after: Cluster, step: CalmStep, envelope: Envelope) {
   require loses_nothing(before, after, step)
   claim distance(after, envelope) <= distance(before, envelope)
     or (step is :arrive(packet) and before.packets.get(packet) == envelope)
-}
-
-proof fn advances_add_up(start: Cluster, before: Cluster, after: Cluster, hops: Int) {
-  require has_advanced(start, before, hops), has_advanced(before, after, 1)
-  claim has_advanced(start, after, hops + 1)
 }
 
 proof fn five_laps_finish_a_stage(start: Cluster, now: Cluster) {

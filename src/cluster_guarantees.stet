@@ -35,7 +35,6 @@ pub proof fn a_final_offer_is_a_held_seat(
     }
 
     holders_agree(market, history, node.ledger, school)
-    holders_agree(market, history + node.unsaved, node.ledger, school)
   }
 }
 
@@ -91,9 +90,6 @@ pub proof fn a_receipt_is_for_a_saved_notice(cluster: Cluster, notice: Notice) {
   require any _, envelope in cluster.packets { envelope.message == :receipt(notice) }
   claim cluster.servers.get(notice.recipient()) is some(server)
     and server.journal.notices.has(notice)
-
-  saved_is_due(cluster.market, cluster.history, notice)
-  due_names_members(cluster.market, cluster.history, notice)
 }
 
 // `Node.retry` repeats every needed notice that the node isn't done with. So a node, restarted or
@@ -105,7 +101,6 @@ pub proof fn no_notice_is_given_up(cluster: Cluster, district: Size, notice: Not
     and server.journal.notices.has(notice)
 
   saved_is_due(cluster.market, cluster.history, notice)
-  due_names_members(cluster.market, cluster.history, notice)
 }
 
 // Each notice that the rules call for has been saved, or else its sender's next retry repeats it.

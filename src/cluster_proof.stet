@@ -103,12 +103,6 @@ proof fn may_speak(market: Market, history: [Notice], node: Node, envelopes: [En
   prove every envelope in envelopes { is_truthful(market, history, envelope) } by {
     if envelope.message is :notice(notice) { issued_is_due(market, history, node.ledger, notice) }
   }
-
-  prove every envelope in envelopes {
-    envelope.message is not :notice(_) or envelope.to < market.districts.size
-  } by {
-    if envelope.message is :notice(notice) { due_names_members(market, history, notice) }
-  }
 }
 
 proof fn may_close(market: Market, history: [Notice], balances: [Int?]) {

@@ -98,10 +98,6 @@ pub proof fn due_names_members(market: Market, history: [Notice], notice: Notice
   require is_lawful(market, history), is_due(market, history, notice)
   claim has_applicant(market, notice.applicant) and has_school(market, notice.school)
   claim choices_of(market, notice.applicant).has(notice.school)
-
-  if notice.kind is :rejection {
-    saved_is_due(market, history, application(notice.applicant, notice.school))
-  }
 }
 
 pub proof fn stays_lawful(market: Market, history: [Notice], more: [Notice]) {
