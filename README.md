@@ -65,7 +65,8 @@ Nobody is matched with someone who isn't on their list.
 
 The nodes' rules are in src/node.stet, which builds on ledger, intake (a school) and search (an
 applicant). src/cluster.stet has everything that can happen to the nodes, and src/simulation.stet
-chooses what does.
+chooses what does. The other cluster_ files, and the modules that say "Only claims use this module",
+are the proofs.
 
 A round of 200,000 applicants, 200 schools and 10 districts takes about 8 seconds and 600 MB with
 the default faults. Every node asks every other for its balance, so traffic also grows with the
@@ -73,22 +74,54 @@ square of the number of districts.
 
 ## What's proved, and what's tested
 
-These are proved of the nodes' own code, for any market and any order of deliveries, losses,
-repeats, crashes and restarts:
+### Proved
+
+These hold of the nodes' own code, for any market and any order of deliveries, losses, repeats,
+crashes and restarts. The claims are in src/cluster.stet and src/cluster_guarantees.stet.
 
 - Once every district's offers are final, they are a stable placement, and no stable placement gives
   any applicant a school that they prefer. src/stability.stet defines those words.
 - Once any district's offers are final, every application and rejection that's on the network, or
   that a node has yet to send, is one that its recipient has already saved.
 - A district's final offers never change, and it still has them after a restart.
-- No running school holds more applicants than it has seats, and no two hold the same applicant,
-  even tentatively.
+- A running school holds exactly its favorites among the applicants whom it ranked and has heard
+  from, and no more than it has seats. No two hold the same applicant, even tentatively.
+- A final offer is a seat that the school's own node holds for that applicant whenever it's running,
+  and no other school holds one for them.
+- A receipt on the network is for a notice that its recipient has saved. A node, restarted or not,
+  repeats each notice that's still needed on every retry, until its recipient has saved it.
+- No start, crash, delivery, retry or save makes a node panic, unless a 64-bit count overflows.
 
-The claims are in src/cluster.stet and src/cluster_guarantees.stet. They assume the failures that
-the cluster models: a packet is never forged or altered, and a crash can cut a save short between
-two notices, but doesn't damage what was saved before.
+**The round ends** (src/cluster_ending.stet). Take any state that failures can leave, restart the
+nodes that are down, and let nothing fail any more. Call it a *lap* when every node has retried and
+saved, and every packet that was on the network has arrived, in any order and with any other such
+steps among them. Then every district's offers are final within 10 laps for each choice on the
+applicants' lists, and 10 more.
 
-**That the round ends is only tested.** The tests run it after arbitrary orders of events, and under
-each fault at its worst. Also only tested are replay, reading a market, printing the result, the
-simulator's choice of faults, and `solve`, which is compared with a search of every placement in
-small markets. Each `run` and `sweep` also checks that the round ended and agrees with `solve`.
+Two things are proved outside the nodes:
+
+- Everyone on a list in a market exists, even if the market was read from a file.
+- `run` and `sweep` only succeed, or say "the same as on one machine", if each round ended with the
+  placement that `solve` gives for that market. That's because they check every round. `sweep` only
+  succeeds after as many rounds as were asked for.
+
+### Where the proofs stop
+
+They assume the failures that the cluster models: a packet is never forged or altered, and a crash
+can cut a save short between two notices, but doesn't damage what was saved before. They don't cover
+running out of memory.
+
+The proof that the round ends is about the nodes. That the simulator restarts them, gives them their
+laps and waits long enough before it calls a round stuck is only tested, under each fault at its
+worst and on long chains of rejections.
+
+### Only tested
+
+- **Replay.** The compiler also checks that the simulator uses no clock or outside randomness.
+- **The simulator's faults:** that each happens as often as its option says, that packets take every
+  time up to `--delay`, and that the trace and the counts match what happened.
+- **`solve`,** which is compared with a search of every placement in small markets, and with the
+  nodes on drawn markets of up to 12 districts. The scripts in test/ run 20,000 applicants, and 100
+  districts.
+- **Reading and printing:** that a market is what its file says, that a bad file is refused, and that
+  the output names the right schools.
