@@ -86,7 +86,7 @@ pub fn Cluster.crash(edit self, district: Size, written: Size) {
 
 // Hands a packet to its node, if that's running. It can be delivered again until it's discarded.
 pub fn Cluster.deliver(edit self, packet: Int) {
-  require @packets.has(packet)
+  proved require @packets.has(packet)
   claim never panics except [count_overflowed]
   claim terminates
 

@@ -48,6 +48,14 @@ pub spec fn Ledger.stands_by(self, notice: Notice) -> Bool {
     and (notice.kind is :rejection or @searches[notice.applicant.number].current() == notice.school)
 }
 
+// The notice is for one of this district's schools or applicants.
+pub spec fn Ledger.can_receive(self, notice: Notice) -> Bool {
+  notice.recipient() == @district and match notice.kind {
+    :application => notice.school.number < @intakes.size
+    :rejection => notice.applicant.number < @searches.size
+  }
+}
+
 pub fn Ledger.new(district: Size, members: District) -> Ledger {
   claim result.district == district and result.is_about(members)
   claim every notice: Notice { not result.has_received(notice) }

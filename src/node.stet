@@ -93,6 +93,8 @@ pub fn Node.start(
 // This changes only the node's memory. Its answers wait for the next `commit`.
 pub fn Node.receive(edit self, from: Size, message: Message) {
   proved require from < @balances.size
+  proved require if message is :notice(notice) { @ledger.can_receive(notice) }
+  claim never panics except [count_overflowed]
   claim @ledger.district == old @ledger.district and @is_closed == old @is_closed
   claim every members: District {
     if (old @ledger).is_about(members) { @ledger.is_about(members) }
