@@ -123,5 +123,5 @@ worst and on long chains of rejections.
 - **`solve`,** which is compared with a search of every placement in small markets, and with the
   nodes on drawn markets of up to 12 districts. The scripts in test/ run 20,000 applicants, and 100
   districts.
-- **Reading and printing:** that a market is what its file says, that a bad file is refused, and that
-  the output names the right schools.
+- **Reading and printing:** that a market is what its file says, that a bad file is refused, and
+  that the output names the right schools.

@@ -141,17 +141,17 @@ test "laps can be found after any failures, and they end the round" (seed: u32, 
     laps.push(lap)
   }
 
-  expect cluster.run_laps(laps)
+  expect cluster.run_laps(laps) == laps.size
   expect cluster.placement() == best
 }
 
 test "steps that leave out a retry, a commit or a packet aren't a lap" {
   var cluster = Cluster(market_file.parse("district n\nschool oak 1: ann\napplicant ann: oak"))
   cluster.start(0)
-  expect cluster.run_laps([[:retry(0), :commit(0)]])
+  expect cluster.run_laps([[:retry(0), :commit(0)]]) == 1
 
   var lap: List<CalmStep> = [:arrive(0), :commit(0), :retry(0)]
   expect cluster.is_lap(lap)
   lap.remove(each(0..3))
-  expect not cluster.run_laps([lap])
+  expect cluster.run_laps([lap]) == 0
 }

@@ -14,13 +14,14 @@ fn gives_turn(steps: [CalmStep], district: Size) -> Bool {
   steps.has(:retry(district)) and steps.has(:commit(district))
 }
 
-// Runs the laps, and returns false at one that leaves something out. The cluster can be in any
-// state that failures have left it in, as long as its nodes have restarted.
-pub fn Cluster.run_laps(edit self, laps: [List<CalmStep>]) -> Bool {
+// Runs the laps until one leaves something out, and returns how many it ran. The cluster can be in
+// any state that failures have left it in, as long as its nodes have restarted.
+pub fn Cluster.run_laps(edit self, laps: [List<CalmStep>]) -> Size {
   proved require all_are_running(self)
   claim never panics except [count_overflowed]
   claim terminates
-  claim if result and laps.size >= 10 * choice_count(@market) + 10 { @placement() is not none }
+  claim result == laps.size or (result < laps.size and not @is_lap(laps[result]))
+  claim if result >= 10 * choice_count(@market) + 10 { @placement() is not none }
 
   // Every five laps finish the errands that were under way before them, which is one stage.
   spec var mark = self
@@ -28,13 +29,13 @@ pub fn Cluster.run_laps(edit self, laps: [List<CalmStep>]) -> Bool {
     invariant all_are_running(self) and all_are_running(mark) and has_advanced(mark, self, at % 5)
     invariant stages_left(mark) <= max(0, 2 * choice_count(@market) + 2 - at / 5)
 
-    if not @is_lap(lap) { return false }
+    if not @is_lap(lap) { return at }
     @run_lap(lap)
     proof if at % 5 == 4 { five_laps_finish_a_stage(mark, self) }
     spec mark = if at % 5 == 4 { self } else { mark }
   }
 
-  true
+  laps.size
 }
 
 fn Cluster.run_lap(edit self, steps: [CalmStep]) {
