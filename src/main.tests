@@ -125,6 +125,16 @@ test "a market that can't be read is reported" with scenarios {
   })
 }
 
+test "a market whose lines end in CR alone isn't taken for one long comment" with scenarios {
+  with_tool(() => {
+    scenarios.write_file("old_mac", valley.replace("\n", "\r"))
+    expect run_command("{each("solve", "run", "sweep")} old_mac") == CommandResult {
+      exit_code: 2,
+      stderr: "matcher: old_mac:1: a line has to end with LF or CR LF, not U+000D\n",
+    }
+  })
+}
+
 test "a reader that goes away ends the tool with 141" with scenarios {
   with_tool(() => {
     process = start_command("solve valley")
