@@ -1,3 +1,4 @@
+import random
 import ./samples
 
 test "a ranking can name someone in a later district" {
@@ -27,6 +28,29 @@ test "a ranking can name someone in a later district" {
 test "a market that's written out reads back the same" (seed: u32) {
   drawn = samples.crowded_market(seed)
   expect parse(samples.file_text(drawn)) == drawn
+}
+
+// Ends about one line in three with a comment and `ending`, and the others with LF.
+fn with_comments(text: Str, ending: Str, seed: Int) -> Text {
+  var rng = random.new(seed), commented = ""
+  for line in text.lines() {
+    commented.add(if rng.below(3) == 0 { "{line} # school x 1: y{ending}" } else { "{line}\n" })
+  }
+
+  commented
+}
+
+test "comments and ordinary line endings don't change a market" (seed: u32) {
+  drawn = samples.crowded_market(seed)
+  ending = each("\n", "\r\n", "\r\r\n", "\n\r", "\n\u{c}\n")
+  expect parse(with_comments(samples.file_text(drawn), ending, seed)) == drawn
+}
+
+test "however its lines end, a market is read whole or refused" (seed: u32) {
+  drawn = samples.random_market(seed, 2, 1)
+  ending = each("\r", "\u{b}", "\u{c}", "\u{85}", "\u{2028}", "\u{2029}")
+  parsed = parse(with_comments(samples.file_text(drawn), ending, seed)) catch _ { return }
+  expect parsed == drawn
 }
 
 expect parse("").districts.is_empty()
