@@ -48,7 +48,8 @@ a bad option or market, and 3 if output was lost.
     applicant bo: elm
 
 Schools and applicants belong to the district above them. A name is one word, without `:` or `#`.
-Nobody is matched with someone who isn't on their list.
+Nobody is matched with someone who isn't on their list. The file is UTF-8, and its lines end with LF
+or CR LF. Any other line break within a line is refused.
 
 ## How it works
 

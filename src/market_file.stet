@@ -23,6 +23,7 @@ data Directory {
 pub fn parse(text: Str) -> Market {
   var lines = List<Line>()
   for index, line in text.trim_prefix(byte_order_mark).lines() {
+    refuse_line_breaks(index + 1, line)
     (content, _) = line.cut('#')
     if not content.is_blank() { lines.push(parse_line(index + 1, content)) }
   }
@@ -61,6 +62,18 @@ pub fn parse(text: Str) -> Market {
 
   Market(districts)
 }
+
+// Some editors start a new line at these characters and others don't, so there's no telling whether
+// what follows one is still part of a comment.
+fn refuse_line_breaks(number: Int, line: Str) {
+  for char in line.trim().chars {
+    if char is '\r' | '\u{b}' | '\u{c}' | '\u{85}' | '\u{2028}' | '\u{2029}' {
+      fail invalid(number, "a line has to end with LF or CR LF, not {code_point(char)}")
+    }
+  }
+}
+
+fn code_point(char: Char) -> Text { "U+{Int(char).hex(4).upper_ascii()}" }
 
 fn parse_line(number: Int, content: Str) -> Line {
   (before, after) = content.cut(':')
