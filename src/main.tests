@@ -135,6 +135,19 @@ test "a market whose lines end in CR alone isn't taken for one long comment" wit
   })
 }
 
+test "a name can't rewrite someone else's offer on the screen" with scenarios {
+  // Up a line, past "ann: ", write "elm", and down again.
+  name = "\u{1b}[A\u{1b}[5Celm\u{1b}[Eeve"
+  with_tool(() => {
+    forged = "district n\nschool oak 1: ann\napplicant ann: oak\napplicant {name}:\n"
+    scenarios.write_file("forged", forged)
+    expect run_command("{each("solve", "run")} forged") == CommandResult {
+      exit_code: 2,
+      stderr: "matcher: forged:4: a name can't contain the control character U+001B\n",
+    }
+  })
+}
+
 test "a reader that goes away ends the tool with 141" with scenarios {
   with_tool(() => {
     process = start_command("solve valley")
