@@ -4,6 +4,13 @@
 pub data ApplicantId { district: Size, number: Size }
 pub data SchoolId { district: Size, number: Size }
 
+// Names are printed as they are, so none may move the cursor or turn a line's text around.
+pub type Name = Text where unprintable_in(it) is none
+
+pub fn unprintable_in(text: Str) -> Char? {
+  text.char_list().first_where(char => char.is_unsafe_to_print())
+}
+
 // A strict order of preference, with the favorite first. Whatever is left out is unacceptable.
 pub type Ranking<T> { pub readonly order: List<T> }
   claim @order.all_distinct(item => item)
@@ -18,11 +25,11 @@ pub fn Ranking.of<T: Key + Copy>(take order: List<T>) -> Ranking<T>? {
   Ranking { order }
 }
 
-pub data Applicant { name: Text, choices: Ranking<SchoolId> }
-pub data School { name: Text, seats: Size, ranking: Ranking<ApplicantId> }
+pub data Applicant { name: Name, choices: Ranking<SchoolId> }
+pub data School { name: Name, seats: Size, ranking: Ranking<ApplicantId> }
 
 // All that one node is told about the market. Other districts appear in it only as ids.
-pub data District { name: Text, applicants: List<Applicant>, schools: List<School> }
+pub data District { name: Name, applicants: List<Applicant>, schools: List<School> }
 
 pub type Market { pub readonly districts: List<District> }
   claim every district in @districts { district.ranks_only_members_of(@districts) }
