@@ -47,9 +47,10 @@ a bad option or market, and 3 if output was lost.
     school elm 1: ann bo
     applicant bo: elm
 
-Schools and applicants belong to the district above them. A name is one word, without `:` or `#`.
-Nobody is matched with someone who isn't on their list. The file is UTF-8, and its lines end with LF
-or CR LF. Any other line break within a line is refused.
+Schools and applicants belong to the district above them. A name is one word, without `:`, `#`, a
+control character or a mark that changes the direction of text. Nobody is matched with someone who
+isn't on their list. The file is UTF-8, and its lines end with LF or CR LF. Any other line break
+within a line is refused.
 
 ## How it works
 

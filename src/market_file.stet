@@ -3,13 +3,15 @@
 //     district north
 //     school oak 2: ann bo    # two seats, and it likes ann best
 //     applicant ann: elm oak
-import ./market { Applicant, ApplicantId, District, Market, Ranking, School, SchoolId }
+import ./market {
+  Applicant, ApplicantId, District, Market, Name, Ranking, School, SchoolId, unprintable_in,
+}
 
 const byte_order_mark = "\u{feff}"
 
 pub data InvalidLine { line_number: Int, problem: Text }
 
-type Heading = district(Text) | school(name: Text, seats: Size) | applicant(Text)
+type Heading = district(Name) | school(name: Name, seats: Size) | applicant(Name)
 
 // One line of the file. `ranked` has the names after its colon.
 data Line { number: Int, heading: Heading, ranked: List<Text> }
@@ -78,9 +80,10 @@ fn code_point(char: Char) -> Text { "U+{Int(char).hex(4).upper_ascii()}" }
 fn parse_line(number: Int, content: Str) -> Line {
   (before, after) = content.cut(':')
   heading: Heading = match before.words().list() {
-    ["district", name] if after is none => :district(name)
-    ["applicant", name] if after is not none => :applicant(name)
-    ["school", name, seats] if after is not none => :school(name, parse_seats(number, seats))
+    ["district", name] if after is none => :district(parse_name(number, name))
+    ["applicant", name] if after is not none => :applicant(parse_name(number, name))
+    ["school", name, seats] if after is not none =>
+      :school(parse_name(number, name), parse_seats(number, seats))
     ["district", ..] => fail invalid(number, "expected `district NAME`")
     ["applicant", ..] => fail invalid(number, "expected `applicant NAME: SCHOOL...`")
     ["school", ..] => fail invalid(number, "expected `school NAME SEATS: APPLICANT...`")
@@ -88,6 +91,14 @@ fn parse_line(number: Int, content: Str) -> Line {
   }
 
   Line { number, heading, ranked: (after else "").words().map(name => copy name) }
+}
+
+fn parse_name(line_number: Int, word: Str) -> Name {
+  if unprintable_in(word) is some(char) {
+    fail invalid(line_number, "a name can't contain the control character {code_point(char)}")
+  }
+
+  word
 }
 
 fn parse_seats(line_number: Int, word: Str) -> Size {

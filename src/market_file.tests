@@ -70,6 +70,10 @@ test problem_with {
   "district n\nschool oak: ann"                          => "2: expected `school NAME SEATS: APPLICANT...`"
   "district n\nschool oak -1:"                           => "2: -1 isn't a number of seats"
   "district n\nschool oak 99999999999999999999:"         => "2: 99999999999999999999 isn't a number of seats"
+  "district Zoë\nschool 学校 1:\napplicant מיכל:"        => "none"
+  "district n\u{0}"                                      => "1: a name can't contain the control character U+0000"
+  "district n\nschool \u{202e}kao 1:"                    => "2: a name can't contain the control character U+202E"
+  "district n\napplicant ann\u{9b}A:"                    => "2: a name can't contain the control character U+009B"
   "school oak 1:"                                        => "1: a `district` line has to come first"
   "district n\ndistrict n"                               => "2: another district is already named n"
   "district n\nschool oak 1:\ndistrict s\nschool oak 1:" => "4: another school is already named oak"
