@@ -116,6 +116,28 @@ test "an option that's out of range is refused" with scenarios {
   })
 }
 
+test "a refused option is told the range that's really allowed" with scenarios {
+  (option, low, high) = each(
+    ("--loss", 0, 100),
+    ("--repeat", 0, 100),
+    ("--crash", 0, 100),
+    ("--delay", 1, 4_294_967_295),
+    ("--calm-after", 0, 4_294_967_295),
+  )
+
+  with_tool(() => {
+    for allowed in [low, high] {
+      expect run_command("run valley {option} {allowed}").exit_code == 0
+    }
+
+    for refused in [high + 1, low - 1, -5] {
+      result = run_command("run valley {option} {refused}")
+      expect result.exit_code == 2 and result.stderr.starts_with("matcher: {option} must be ")
+      expect result.stderr.ends_with(" {low} to {high} (see --help)\n")
+    }
+  })
+}
+
 test "a market that can't be read is reported" with scenarios {
   with_tool(() => {
     expect run_command("solve typo")
