@@ -7,7 +7,7 @@ import ./market { Market, Placement }
 import ./node { Envelope }
 
 pub type Percent = Int where 0 <= it <= 100
-pub type Delay = u32 where it >= 1
+pub type Delay = Int where 1 <= it <= 4_294_967_295
 
 pub data Faults {
   loss: Percent = 20,     // percent of packets that are lost
@@ -91,7 +91,7 @@ pub fn run(market: Market, faults: Faults, seed: Int, watch: fn(Int, Event, Clus
 }
 
 // A little longer than a packet and its answer can take.
-fn Faults.retry_period(self) -> Int { 2 * Int(@delay) + 3 }
+fn Faults.retry_period(self) -> Int { 2 * @delay + 3 }
 
 // The most that a node stays down, or that a repeat is held back. It spans several retries, so that
 // repeats are really stale.
