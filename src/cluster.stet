@@ -64,6 +64,12 @@ pub fn Cluster.start(edit self, district: Size) {
   claim never panics except [count_overflowed]
   claim terminates
 
+  // So restarting the nodes that are down always leaves them all running.
+  claim @is_running(district)
+  claim every other, server in old @servers {
+    other == district or identical(@servers[other], server)
+  }
+
   edit server = @servers[district]
   members = @market.districts[district]
   server.node = Node.start(district, members, @market.districts.size, server.journal)
@@ -75,6 +81,7 @@ pub fn Cluster.crash(edit self, district: Size, written: Size) {
   require district < @servers.size
   claim never panics
   claim terminates
+  claim not @is_running(district)
 
   edit server = @servers[district]
   node = server.node.take() else return
