@@ -31,7 +31,9 @@ const wrong_result: u8 = 1
 const bad_input: u8 = 2
 const lost_output: u8 = 3
 
-data Failure { exit_code: u8, message: Text }
+type FailureCode = u8 where it != 0
+
+data Failure { exit_code: FailureCode, message: Text }
 
 // A summary says "the same as on one machine", so no command may make one unless that's so.
 claim before report.summary(_, outcome) {
@@ -95,6 +97,9 @@ fn check(seed: Int, outcome: Outcome, expected: Placement) {
 }
 
 fn execute(command: Command) {
+  claim if succeeds and command is :run(_, _, _) { run returned _ }
+  claim if succeeds and command is :sweep(_, _, _) { sweep returned _ }
+
   match command {
     :run(file, faults, options) => run(load(file), faults, options)
     :sweep(file, faults, options) => sweep(load(file), faults, options)
@@ -106,6 +111,9 @@ fn execute(command: Command) {
 }
 
 fn main() -> u8 {
+  // Scripts go by the exit code, so a command that fails mustn't end with 0.
+  claim if execute failed { result != 0 }
+
   command = cli.read<Command>("matcher") catch e { return cli.report(e) }
   execute(command) catch failure {
     return io.report(failure.exit_code, "matcher: {system.unquoted_line(failure.message)}")
