@@ -5,7 +5,15 @@
   ever matched with someone who isn't on their list. So an applicant can end with no seat while a
   school that didn't rank them has an empty one.
 - **What if a district never comes back?** The spec only promises a result once failures subside.
-  Here a district that hasn't yet made its offers final waits for the missing one, however long.
+  Here a district that hasn't yet made its offers final waits for the missing one, however long,
+  even if that one has no applicants or schools.
+- **Should a run stop once every offer is final?** Here it goes on until the network is silent. With
+  `--repeat 100` that's not before `--calm-after`, and the time grows with its square: six
+  applicants take a minute at 100,000. Stopping early would leave late packets out of the trace.
+- **Are two names that look the same one name?** Here they're compared byte for byte. So `José`,
+  typed with two different encodings of the accent, is two applicants, and each can get a seat.
+- **Does a `#` inside a word begin a comment?** Here it does. A school can't be named `ps#2`, but in
+  a list `ps#2 elm` means just `ps`, with no warning if that's a school.
 
 ## Rules that must always hold
 1. **We get the result that one machine would compute.** The final placement is stable, and no
@@ -23,7 +31,6 @@
 - A school may have no seats, a list may be empty, and so may a district or the whole market.
 - A node's notices to itself cross the same faulty network as any others.
 - Delays and reordering go on after `--calm-after`. A node that's down at that tick still restarts.
-- A run goes on until the network is silent, so its trace and counts include what follows the last
-  final offer.
+- A run's trace and counts include what follows the last final offer.
 - `sweep` stops at the first seed that goes wrong, and names it.
 - The disks are simulated too. The program writes no files.

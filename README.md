@@ -35,7 +35,7 @@ The same market, options and seed always replay the same run, so any run can be 
 | `--calm-after N` | 500 | The tick at which losses, repeats and crashes stop |
 
 The exit code is 1 if a round gets stuck or differs from one machine's, which would be a bug, 2 for
-a bad option or market, and 3 if output was lost.
+a bad option or market, and 3 if a command's standard output was lost, or 141 if its reader left.
 
 ## A market
 
@@ -70,9 +70,9 @@ applicant). src/cluster.stet has everything that can happen to the nodes, and sr
 chooses what does. The other cluster_ files, and the modules that say "Only claims use this module",
 are the proofs.
 
-A round of 200,000 applicants, 200 schools and 10 districts takes about 8 seconds and 600 MB with
+A round of 200,000 applicants, 200 schools and 10 districts takes 8 to 15 seconds and 600 MB with
 the default faults. Every node asks every other for its balance, so traffic also grows with the
-square of the number of districts.
+square of the number of districts: 1,000 of them take about 40 seconds.
 
 ## What's proved, and what's tested
 
@@ -103,9 +103,9 @@ applicants' lists, and 10 more.
 Two things are proved outside the nodes:
 
 - Everyone on a list in a market exists, even if the market was read from a file.
-- `run` and `sweep` only succeed, or say "the same as on one machine", if each round ended with the
-  placement that `solve` gives for that market. That's because they check every round. `sweep` only
-  succeeds after as many rounds as were asked for.
+- `run` and `sweep` only exit with 0, or say "the same as on one machine", if each round ended with
+  the placement that `solve` gives for that market. That's because they check every round. `sweep`
+  only exits with 0 after as many rounds as were asked for.
 
 ### Where the proofs stop
 
