@@ -34,6 +34,10 @@ The same market, options and seed always replay the same run, so any run can be 
 | `--delay N` | 5 | The most ticks that a packet takes. Each has its own delay, which reorders them |
 | `--calm-after N` | 500 | The tick at which losses, repeats and crashes stop |
 
+A run goes on until the network is silent, even after every offer is final. With `--repeat 100`
+that's not before `--calm-after`, and the time grows with its square: six applicants take a minute at
+100,000.
+
 The exit code is 1 if a round gets stuck or differs from one machine's, which would be a bug, 2 for
 a bad option or market, and 3 if a command's standard output was lost, or 141 if its reader left.
 
@@ -48,9 +52,14 @@ a bad option or market, and 3 if a command's standard output was lost, or 141 if
     applicant bo: elm
 
 Schools and applicants belong to the district above them. A name is one word, without `:`, `#`, a
-control character or a mark that changes the direction of text. Nobody is matched with someone who
-isn't on their list. The file is UTF-8, and its lines end with LF or CR LF. Any other line break
-within a line is refused.
+control character or a mark that changes the direction of text. The file is UTF-8, and its lines
+end with LF or CR LF. Any other line break within a line is refused.
+
+- **Lists may be partial.** Nobody is matched with someone who isn't on their list, so an applicant
+  can end with no seat while a school that didn't rank them has an empty one.
+- **Names are compared byte for byte.** `José`, typed with two different encodings of the accent, is
+  two applicants.
+- **`#` begins a comment even inside a word.** In a list, `ps#2 elm` means just `ps`.
 
 ## How it works
 
@@ -63,7 +72,8 @@ within a line is refused.
   choices, less the seats that its schools have filled. All the balances add up to the number of
   applicants who are still looking. A balance never rises, so a stale one is never too low. Each
   node asks the others for theirs, and makes its offers final when they add up to 0. No coordinator
-  or snapshot is needed.
+  or snapshot is needed. A district that never returns keeps the others waiting, even if it has no
+  applicants or schools.
 
 The nodes' rules are in src/node.stet, which builds on ledger, intake (a school) and search (an
 applicant). src/cluster.stet has everything that can happen to the nodes, and src/simulation.stet
