@@ -25,13 +25,17 @@ pub fn Ranking.of<T: Key + Copy>(take order: List<T>) -> Ranking<T>? {
   Ranking { order }
 }
 
-pub data Applicant { name: Name, choices: Ranking<SchoolId> }
+// Someone who is `late` takes part only in the second round, and someone who `withdraws` only in
+// the first.
+pub type Attendance = stays | late | withdraws
+
+pub data Applicant { name: Name, choices: Ranking<SchoolId>, attendance: Attendance = :stays }
 pub data School { name: Name, seats: Size, ranking: Ranking<ApplicantId> }
 
 // All that one node is told about the market. Other districts appear in it only as ids.
 pub data District { name: Name, applicants: List<Applicant>, schools: List<School> }
 
-pub type Market { pub readonly districts: List<District> }
+pub type Market { pub readonly districts: List<District>, pub readonly has_second_round: Bool }
   claim every district in @districts { district.ranks_only_members_of(@districts) }
 
 // Everyone on this district's lists exists, so every notice has a node to go to.
@@ -51,8 +55,13 @@ pub spec fn District.ranks_only_members_of(self, districts: [District]) -> Bool 
 pub fn Market.new(take districts: List<District>) -> Market {
   proved require every district in districts { district.ranks_only_members_of(districts) }
   claim result.districts == old districts
+  claim result.has_second_round == any district in result.districts {
+    any applicant in district.applicants { applicant.attendance is :late | :withdraws }
+  }
 
-  Market { districts }
+  has_second_round =
+    districts.any(district => district.applicants.any(applicant => applicant.attendance != :stays))
+  Market { districts, has_second_round }
 }
 
 pub fn Market.applicant(self, id: ApplicantId) -> read Applicant {

@@ -3,15 +3,22 @@
 //     district north
 //     school oak 2: ann bo    # two seats, and it likes ann best
 //     applicant ann: elm oak
+//     late bo: oak
+//     withdraw ann
 import ./market {
-  Applicant, ApplicantId, District, Market, Name, Ranking, School, SchoolId, unprintable_in,
+  Applicant, ApplicantId, Attendance, District, Market, Name, Ranking, School, SchoolId,
+  unprintable_in,
 }
 
 const byte_order_mark = "\u{feff}"
 
 pub data InvalidLine { line_number: Int, problem: Text }
 
-type Heading = district(Name) | school(name: Name, seats: Size) | applicant(Name)
+type Heading =
+  | district(Name)
+  | school(name: Name, seats: Size)
+  | applicant(name: Name, is_late: Bool)
+  | withdraw(Name)
 
 // One line of the file. `ranked` has the names after its colon.
 data Line { number: Int, heading: Heading, ranked: List<Text> }
@@ -20,6 +27,8 @@ data Directory {
   districts: Set<Text> = Set(),
   applicants: Map<Text, ApplicantId> = Map(),
   schools: Map<Text, SchoolId> = Map(),
+  late: Set<Text> = Set(),
+  withdrawals: Map<Text, Int> = Map(),  // the number of the first line that withdraws each name
 }
 
 pub fn parse(text: Str) -> Market {
@@ -55,10 +64,12 @@ pub fn parse(text: Str) -> Market {
         ranking = line.ranking(directory.applicants, "applicant")
         districts[districts.size - 1].schools.push(School { name, seats, ranking })
       }
-      :applicant(name) => {
+      :applicant(name, _) => {
         choices = line.ranking(directory.schools, "school")
-        districts[districts.size - 1].applicants.push(Applicant { name, choices })
+        attendance = directory.attendance_of(name)
+        districts[districts.size - 1].applicants.push(Applicant { name, choices, attendance })
       }
+      :withdraw(name) => directory.check_withdrawal(line.number, name, districts.size - 1)
     }
   }
 
@@ -81,13 +92,17 @@ fn parse_line(number: Int, content: Str) -> Line {
   (before, after) = content.cut(':')
   heading: Heading = match before.words().list() {
     ["district", name] if after is none => :district(parse_name(number, name))
-    ["applicant", name] if after is not none => :applicant(parse_name(number, name))
+    ["applicant", name] if after is not none => :applicant(parse_name(number, name), false)
+    ["late", name] if after is not none => :applicant(parse_name(number, name), true)
+    ["withdraw", name] if after is none => :withdraw(parse_name(number, name))
     ["school", name, seats] if after is not none =>
       :school(parse_name(number, name), parse_seats(number, seats))
     ["district", ..] => fail invalid(number, "expected `district NAME`")
     ["applicant", ..] => fail invalid(number, "expected `applicant NAME: SCHOOL...`")
+    ["late", ..] => fail invalid(number, "expected `late NAME: SCHOOL...`")
+    ["withdraw", ..] => fail invalid(number, "expected `withdraw NAME`")
     ["school", ..] => fail invalid(number, "expected `school NAME SEATS: APPLICANT...`")
-    else => fail invalid(number, "expected `district`, `school` or `applicant`")
+    else => fail invalid(number, "expected `district`, `school`, `applicant`, `late` or `withdraw`")
   }
 
   Line { number, heading, ranked: (after else "").words().map(name => copy name) }
@@ -136,15 +151,38 @@ fn assign_ids(lines: [Line]) -> Directory {
         if directory.schools.put(name, id) is not none { fail line.repeats("school", name) }
         school_count += 1
       }
-      :applicant(name) => {
+      :applicant(name, is_late) => {
         id = ApplicantId { district: directory.districts.size - 1, number: applicant_count }
         if directory.applicants.put(name, id) is not none { fail line.repeats("applicant", name) }
+        if is_late { directory.late.add(name) }
         applicant_count += 1
+      }
+      :withdraw(name) => if not directory.withdrawals.has(name) {
+        directory.withdrawals[name] = line.number
       }
     }
   }
 
   directory
+}
+
+fn Directory.attendance_of(self, name: Str) -> Attendance {
+  if @late.has(name) { :late } else if @withdrawals.has(name) { :withdraws } else { :stays }
+}
+
+fn Directory.check_withdrawal(self, line_number: Int, name: Str, district: Int) {
+  id = @applicants.get(name) else fail invalid(line_number, "no applicant is named {name}")
+  if @late.has(name) {
+    fail invalid(line_number, "{name} applies late, and so can't withdraw")
+  }
+
+  if id.district != district {
+    fail invalid(line_number, "{name} belongs to another district")
+  }
+
+  if @withdrawals[name] != line_number {
+    fail invalid(line_number, "{name} has already withdrawn, on line {@withdrawals[name]}")
+  }
 }
 
 fn Line.ranking<Id: Key + Copy>(self, ids: Map<Text, Id>, kind: Str) -> Ranking<Id> {
@@ -177,7 +215,7 @@ spec fn headcounts(lines: [Line]) -> [Headcount] {
   if line.heading is :district(_) { return before + [Headcount { applicants: 0, schools: 0 }] }
   last = before.last() else return []
   before.with_item_at(before.size - 1, Headcount {
-    applicants: last.applicants + Int(line.heading is :applicant(_)),
+    applicants: last.applicants + Int(line.heading is :applicant(_, _)),
     schools: last.schools + Int(line.heading is :school(_, _)),
   })
 }

@@ -25,8 +25,35 @@ test "a ranking can name someone in a later district" {
   expect parsed.applicant(bo).name == "bo" and parsed.applicant(bo).choices.order == [oak]
 }
 
+test "a withdrawal can come above or below its applicant, and late ones keep their place" {
+  parsed = parse("""
+    district north
+    withdraw bo
+    applicant ann:
+    late gil: oak
+    applicant bo:
+    applicant cy:
+    withdraw ann
+    school oak 1: gil
+    """)
+
+  applicants = parsed.districts[0].applicants
+  expect applicants.map(applicant => "{applicant.name} {applicant.attendance.name}")
+    == ["ann withdraws", "gil late", "bo withdraws", "cy stays"]
+  expect applicants[1].choices.order == [SchoolId { district: 0, number: 0 }]
+  expect parsed.districts[0].schools[0].ranking.order == [ApplicantId { district: 0, number: 1 }]
+}
+
+expect parse("district n\ndistrict s\nlate gil:").has_second_round
+expect parse("district n\napplicant ann:\nwithdraw ann\ndistrict s").has_second_round
+
+expect not parse(
+  "district n\napplicant late:\napplicant withdraw: # withdraw late"
+).has_second_round
+
 test "a market that's written out reads back the same" (seed: u32) {
-  drawn = samples.crowded_market(seed)
+  crowded = samples.crowded_market(seed)
+  drawn = each(crowded, samples.with_changes(crowded, seed))
   expect parse(samples.file_text(drawn)) == drawn
 }
 
@@ -63,7 +90,7 @@ fn problem_with(text: Str) -> Text {
 test problem_with {
   "\u{feff}district a"                                   => "none"
   "district a\r\nschool a 1: a\r\napplicant a: a\r\n"    => "none"
-  "pupil ann: oak"                                       => "1: expected `district`, `school` or `applicant`"
+  "pupil ann: oak"                                       => "1: expected `district`, `school`, `applicant`, `late` or `withdraw`"
   "\ndistrict far north"                                 => "2: expected `district NAME`"
   "district n: oak"                                      => "1: expected `district NAME`"
   "district n\napplicant ann"                            => "2: expected `applicant NAME: SCHOOL...`"
@@ -83,3 +110,30 @@ test problem_with {
   "district n\nschool oak 1:\napplicant ann: oak oak"    => "3: the same school is ranked twice"
   "district n\nschool oak 1: bo bo\napplicant bo:"       => "2: the same applicant is ranked twice"
 }
+
+fn problem_after_ann(lines: Str) -> Text { problem_with("district n\napplicant ann:\n{lines}") }
+
+test problem_after_ann {
+  "withdraw ann # moved away"        => "none"
+  "withdraw"                         => "3: expected `withdraw NAME`"
+  "withdraw ann bo\napplicant bo:"   => "3: expected `withdraw NAME`"
+  "withdraw ann:"                    => "3: expected `withdraw NAME`"
+  "withdraw bo"                      => "3: no applicant is named bo"
+  "withdraw n"                       => "3: no applicant is named n"
+  "withdraw ann\u{1b}"               => "3: a name can't contain the control character U+001B"
+  "withdraw gil\nlate gil:"          => "3: gil applies late, and so can't withdraw"
+  "district s\nwithdraw ann"         => "4: ann belongs to another district"
+  "withdraw bo\ndistrict s\napplicant bo:\nwithdraw bo" => "3: bo belongs to another district"
+  "withdraw ann\n\nwithdraw ann"     => "5: ann has already withdrawn, on line 3"
+  "late gil"                         => "3: expected `late NAME: SCHOOL...`"
+  "late gil hal:"                    => "3: expected `late NAME: SCHOOL...`"
+  "late ann:"                        => "3: another applicant is already named ann"
+  "late gil\u{1b}:"                  => "3: a name can't contain the control character U+001B"
+  "late gil: oak"                    => "3: no school is named oak"
+  "late gil: oak oak\nschool oak 1:" => "3: the same school is ranked twice"
+}
+
+expect problem_with("withdraw ann\ndistrict n\napplicant ann:")
+  == "1: a `district` line has to come first"
+
+expect problem_with("late gil:\ndistrict n") == "1: a `district` line has to come first"

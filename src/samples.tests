@@ -34,6 +34,29 @@ pub fn chain_market(length: Size) -> Market {
   market_file.parse(text)
 }
 
+// The same market, with about one applicant in five late and one in five withdrawing. If it has any
+// applicants, it has a second round.
+pub fn with_changes(market: Market, seed: Int) -> Market {
+  var rng = random.new(seed)
+  loop {
+    var districts = market.districts
+    for edit members in districts {
+      for edit applicant in members.applicants {
+        applicant.attendance = match rng.below(5) {
+          0 => :late
+          1 => :withdraws
+          else => :stays
+        }
+      }
+    }
+
+    changed = Market(districts)
+    if changed.has_second_round or changed.districts.all(members => members.applicants.is_empty()) {
+      return changed
+    }
+  }
+}
+
 // Some districts are empty, some schools have no seats, and most rankings leave someone out.
 fn draw_market(
   edit rng: random.Rng,
@@ -88,7 +111,9 @@ pub fn file_text(market: Market) -> Text {
     for number in 0..max(members.applicants.size, members.schools.size) {
       if members.applicants.get(number) is some(applicant) {
         names = applicant.choices.order.map(id => copy market.school(id).name)
-        text.add("applicant {applicant.name}: {names.join(" ")}\n")
+        word = if applicant.attendance is :late { "late" } else { "applicant" }
+        text.add("{word} {applicant.name}: {names.join(" ")}\n")
+        if applicant.attendance is :withdraws { text.add("withdraw {applicant.name}\n") }
       }
 
       if members.schools.get(number) is some(school) {
