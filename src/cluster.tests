@@ -86,7 +86,7 @@ test "the rules hold in any order of events, and a calm period ends the round" (
 ) {
   var cluster = Cluster(each(samples.random_market(seed, 5, 3), samples.crowded_market(seed)))
   var rng = random.new(seed)
-  best = one_machine.solve(cluster.market)
+  best = one_machine.solve(cluster.market).first
   for _ in 0..4 * Int(steps) { cluster.take_random_step(edit rng, best) }
 
   // One period settles every applicant, and in the next the nodes all find that out.
@@ -100,7 +100,7 @@ test "the rules hold in any order of events while a large round is closing" {
   var partly_closed_count = 0
   for seed in 0..20 {
     var cluster = Cluster(samples.crowded_market(seed)), rng = random.new(seed)
-    best = one_machine.solve(cluster.market)
+    best = one_machine.solve(cluster.market).first
     cluster.run_calm_period()
     for _ in 0..300 { cluster.take_random_step(edit rng, best) }
     closed_count = cluster.servers.count(server => server.journal.is_closed)
@@ -127,7 +127,7 @@ fn Cluster.random_lap(self, edit rng: random.Rng) -> List<CalmStep> {
 // The claim on `run_laps` would say nothing if no steps counted as a lap.
 test "laps can be found after any failures, and they end the round" (seed: u32, steps: u8) {
   var cluster = Cluster(samples.random_market(seed, 5, 3)), rng = random.new(seed)
-  best = one_machine.solve(cluster.market)
+  best = one_machine.solve(cluster.market).first
   for _ in 0..steps { cluster.take_random_step(edit rng, best) }
   for district in 0..cluster.servers.size {
     if not cluster.is_running(district) { cluster.start(district) }

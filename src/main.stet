@@ -2,7 +2,7 @@
 import cli
 import io
 import system
-import ./market { Market, Placement }
+import ./market { Market, Placements }
 import ./market_file
 import ./one_machine
 import ./report
@@ -37,7 +37,7 @@ data Failure { exit_code: FailureCode, message: Text }
 
 // A summary says "the same as on one machine", so no command may make one unless that's so.
 claim before report.summary(_, outcome) {
-  last one_machine.solve returned expected and outcome.placement == expected
+  last one_machine.solve returned expected and outcome.placements == expected
 }
 
 fn load(file: cli.File) -> Market {
@@ -58,14 +58,14 @@ fn run(market: Market, faults: Faults, options: Run) {
   claim if succeeds {
     last simulation.run returned outcome
       and last one_machine.solve returned expected
-      and outcome.placement == expected
+      and outcome.placements == expected
   }
 
   outcome = simulation.run(market, faults, options.seed, (tick, event, _) => {
     if options.trace { Console.print(report.event(market, tick, event)) }
   })
 
-  if outcome.placement is some(placement) { print(report.placement(market, placement)) }
+  if outcome.placements is some(placements) { print(report.placements(market, placements)) }
   check(options.seed, outcome, one_machine.solve(market))
   io.print_error(report.summary(options.seed, outcome))
 }
@@ -75,7 +75,7 @@ fn sweep(market: Market, faults: Faults, options: Sweep) {
   claim if succeeds { simulation.run.calls.size == options.runs }
   claim if succeeds {
     last one_machine.solve returned expected
-      and every simulation.run returned outcome { outcome.placement == expected }
+      and every simulation.run returned outcome { outcome.placements == expected }
   }
 
   expected = one_machine.solve(market)
@@ -86,9 +86,9 @@ fn sweep(market: Market, faults: Faults, options: Sweep) {
   }
 }
 
-fn check(seed: Int, outcome: Outcome, expected: Placement) {
-  problem = match outcome.placement {
-    some(placement) if placement == expected => return
+fn check(seed: Int, outcome: Outcome, expected: Placements) {
+  problem = match outcome.placements {
+    some(placements) if placements == expected => return
     some(_) => "the placement differs from one machine's"
     none => "the round never ended"
   }
@@ -105,7 +105,7 @@ fn execute(command: Command) {
     :sweep(file, faults, options) => sweep(load(file), faults, options)
     :solve(file) => {
       market = load(file)
-      print(report.placement(market, one_machine.solve(market)))
+      print(report.placements(market, one_machine.solve(market)))
     }
   }
 }

@@ -1,18 +1,42 @@
 // These tests run the real main on a simulated machine.
 import server/scenarios { CommandResult, run_command, start_command }
+import ./market { Placement }
 import ./samples
 
 const valley: Str = embed "../examples/valley.txt"
 const valley_placement = "ann: oak\nbo: elm\ncy: oak\ndee: ash\neve: pine\nfay: no seat\n"
+const second_round: Str = embed "../examples/second_round.txt"
+const second_round_placements = """
+  ann: oak -> has withdrawn
+  bo: elm -> oak
+  cy: ash
+  dee: no seat -> elm
+  eve: no seat
+  fay: no seat -> has withdrawn
+  gil: applied late -> pine
+  hal: applied late -> no seat
+
+  """
 
 fn with_tool(scene: fn()) {
   typo = "district n\napplicant ann: oka\n"
-  scenarios.run(main, autostart: false, files: [("valley", valley), ("typo", typo)], scene)
+  scenarios.run(
+    main,
+    autostart: false,
+    files: [("valley", valley), ("second_round", second_round), ("typo", typo)],
+    scene,
+  )
 }
 
 test "solve prints each applicant's school" with scenarios {
   with_tool(() => {
     expect run_command("solve valley") == CommandResult { stdout: valley_placement }
+  })
+}
+
+test "solve marks everyone whose position changed in the second round" with scenarios {
+  with_tool(() => {
+    expect run_command("solve second_round") == CommandResult { stdout: second_round_placements }
   })
 }
 
@@ -34,7 +58,7 @@ test "run and solve name the right school for each applicant of any market" (see
     with scenarios {
   drawn = samples.crowded_market(seed)
   var lines = ""
-  for district, seats in one_machine.solve(drawn) {
+  for district, seats in one_machine.solve(drawn).first {
     for number, seat in seats {
       lines.add("{drawn.districts[district].applicants[number].name}: ")
       lines.add(
@@ -94,10 +118,10 @@ test "each option reaches the simulation, in run and in sweep" with scenarios {
 
 // The nodes never produce these outcomes, so they're made by hand.
 test "a wrong placement or a stuck round is reported with its seed" {
-  right: Placement = [[none]]
-  stuck = Outcome { placement: none, last_closed_at: 0, counts: simulation.Counts {} }
-  wrong = Outcome { ..stuck, placement: List<List<market.SchoolId?>>() }
-  expect check(4, Outcome { ..stuck, placement: right }, right) succeeds
+  right = Placements { first: [[none]], second: none }
+  stuck = Outcome { placements: none, last_closed_at: 0, counts: simulation.Counts {} }
+  wrong = Outcome { ..stuck, placements: Placements { first: [], second: none } }
+  expect check(4, Outcome { ..stuck, placements: right }, right) succeeds
   expect check(4, stuck, right) fails Failure {
     exit_code: 1,
     message: "seed 4: the round never ended",
@@ -106,6 +130,13 @@ test "a wrong placement or a stuck round is reported with its seed" {
   expect check(4, wrong, right) fails Failure {
     exit_code: 1,
     message: "seed 4: the placement differs from one machine's",
+  }
+
+  // A right first round doesn't excuse a second that's wrong or missing.
+  both = Placements { ..right, second: right.first }
+  for second in [none, some(Placement())] {
+    outcome = Outcome { ..stuck, placements: Placements { ..right, second } }
+    expect check(4, outcome, both) fails Failure { exit_code: 1, .. }
   }
 }
 

@@ -74,3 +74,6 @@ pub fn Market.school(self, id: SchoolId) -> read School {
 
 // Each applicant's school, or none if they have no seat, by district and then by number.
 pub type Placement = List<List<SchoolId?>>
+
+// `second` is none if the market has no second round. Whoever isn't in a round has no seat in it.
+pub data Placements { first: Placement, second: Placement? }

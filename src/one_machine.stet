@@ -1,14 +1,35 @@
 // Deferred acceptance as one machine would run it, with the whole market in view. Simulated rounds
 // are compared with this, so it must share no logic with the nodes.
-import ./market { ApplicantId, Market, Placement, SchoolId }
+import ./market { ApplicantId, Attendance, Market, Placement, Placements, SchoolId }
 
-pub fn solve(market: Market) -> Placement {
+pub fn solve(market: Market) -> Placements {
+  first = solve_round(market, :late, (_, _) => false)
+  if not market.has_second_round { return Placements { first, second: none } }
+  second = solve_round(market, :withdraws, (school, id) => first[id.district][id.number] == school)
+  Placements { first, second }
+}
+
+// Places everyone but those who are `absent`. A school ranks those who have priority there first.
+fn solve_round(
+  market: Market,
+  absent: Attendance,
+  has_priority: fn(SchoolId, ApplicantId) -> Bool,
+) -> Placement {
+  // A rank is a place in the school's list, plus the list's length for someone without priority.
   var ranks = Map<(SchoolId, ApplicantId), Size>(), waiting = List<ApplicantId>()
   for district, members in market.districts {
-    for number in 0..members.applicants.size { waiting.push(ApplicantId { district, number }) }
+    for number, applicant in members.applicants {
+      if applicant.attendance != absent { waiting.push(ApplicantId { district, number }) }
+    }
+
     for number, school in members.schools {
-      for rank, applicant in school.ranking.order {
-        ranks[(SchoolId { district, number }, applicant)] = rank
+      id = SchoolId { district, number }
+      for place, applicant in school.ranking.order {
+        ranks[(id, applicant)] = if has_priority(id, applicant) {
+          place
+        } else {
+          place + school.ranking.order.size
+        }
       }
     }
   }
@@ -29,7 +50,8 @@ pub fn solve(market: Market) -> Placement {
     held.push(rank, (a, b) => a > b)
     placement[applicant.district][applicant.number] = school
     if held.size > market.school(school).seats and held.pop((a, b) => a > b) is some(worst) {
-      rejected = market.school(school).ranking.order[worst]
+      order = market.school(school).ranking.order
+      rejected = order[worst % order.size]
       placement[rejected.district][rejected.number] = none
       waiting.push(rejected)
     }

@@ -1,9 +1,11 @@
+import ./market { Ranking }
 import ./market_file
 import ./samples
 
 fn school_names(text: Str) -> List<Text> {
   parsed = market_file.parse(text)
-  solve(parsed)[0].map(seat => if seat is some(id) { copy parsed.school(id).name } else { "-" })
+  solve(parsed).first[0]
+    .map(seat => if seat is some(id) { copy parsed.school(id).name } else { "-" })
 }
 
 test "of two stable placements, the applicants get the one that they like better" {
@@ -76,21 +78,97 @@ fn is_stable(market: Market, seats: [SchoolId?]) -> Bool {
   true
 }
 
+// Returns how many stable placements there are.
+fn expect_best_stable(market: Market, placement: Placement) -> Size {
+  found = placement.flat_map(seats => copy seats)
+  stable = every_assignment(market).filter(seats => is_stable(market, seats))
+  expect stable.has(found)
+  for other in stable {
+    for i, id in applicant_ids(market) {
+      expect choice_number(market, id, found[i]) <= choice_number(market, id, other[i])
+    }
+  }
+
+  stable.size
+}
+
 test "the placement is stable, and no stable one is better for anyone" {
   var markets_with_a_choice = 0
   for seed in 0..400 {
     market = samples.random_market(seed, 4, 3)
-    found = solve(market).flat_map(seats => copy seats)
-    stable = every_assignment(market).filter(seats => is_stable(market, seats))
-    expect stable.has(found)
-    if stable.size > 1 { markets_with_a_choice += 1 }
-    for other in stable {
-      for i, id in applicant_ids(market) {
-        expect choice_number(market, id, found[i]) <= choice_number(market, id, other[i])
-      }
-    }
+    if expect_best_stable(market, solve(market).first) > 1 { markets_with_a_choice += 1 }
   }
 
   // Where only one placement is stable, being the best one says nothing.
   expect markets_with_a_choice >= 10
+}
+
+// The second round in the ticket's words, as an ordinary market.
+fn second_market(market: Market, first: Placement) -> Market {
+  var districts = market.districts
+  for district in 0..districts.size {
+    for edit applicant in districts[district].applicants {
+      if applicant.attendance is :withdraws {
+        applicant.choices = Ranking.of(List<SchoolId>()) else panic("it's empty")
+      }
+    }
+
+    for number, edit school in districts[district].schools {
+      here = SchoolId { district, number }
+      order = school.ranking.order.sorted_by(id => first[id.district][id.number] != here)
+      school.ranking = Ranking.of(order) else panic("only the order changed")
+    }
+  }
+
+  Market(districts)
+}
+
+test "the second placement is the best stable one, once schools rank their first offers first" {
+  var markets_with_a_choice = 0
+  for seed in 0..400 {
+    market = samples.with_changes(samples.random_market(seed, 4, 3), seed)
+    Placements { first, second: some(second) } = solve(market) else panic("it has two rounds")
+    if expect_best_stable(second_market(market, first), second) > 1 { markets_with_a_choice += 1 }
+  }
+
+  expect markets_with_a_choice >= 3
+}
+
+// Takes the late applicants' lines out of the file, and their names out of the schools' lists.
+fn without_late(market: Market) -> Market {
+  lines = samples.file_text(market)
+    .replace(":", " :")
+    .lines()
+    .map(line => line.words().map(word => copy word))
+  late = lines.filter(words => words[0] == "late").map(words => words[1])
+  kept = lines.filter(words => words[0] != "late" and words[0] != "withdraw")
+  market_file.parse(
+    kept.map(words => words.filter(word => not late.has(word)).join(" ")).join("\n")
+  )
+}
+
+fn first_offers_by_name(market: Market) -> List<(Text, SchoolId)> {
+  first = solve(market).first
+  applicant_ids(market)
+    .filter_map(id => (copy market.applicant(id).name, try first[id.district][id.number]))
+}
+
+test "the first round is as if the late applicants and withdrawals weren't in the file" (
+  seed: u32,
+) {
+  market = samples.with_changes(samples.crowded_market(seed), seed)
+  expect first_offers_by_name(market) == first_offers_by_name(without_late(market))
+}
+
+test "nobody who stays ends with less than their first offer" (seed: u32) {
+  market = samples.with_changes(samples.crowded_market(seed), seed)
+  Placements { first, second: some(second) } = solve(market) else panic("it has two rounds")
+  for id in applicant_ids(market) {
+    (before, after) = (first[id.district][id.number], second[id.district][id.number])
+    if market.applicant(id).attendance is :withdraws {
+      expect after is none
+    } else {
+      expect choice_number(market, id, after) <= choice_number(market, id, before)
+    }
+  }
 }

@@ -1,22 +1,31 @@
 // Puts results into words.
-import ./market { Market, Placement }
+import ./market { Market, Placements, SchoolId }
 import ./node { Message }
 import ./notice { Notice }
 import ./simulation { Event, Outcome }
 
 // One line for each applicant, in the order of the market's file.
-pub fn placement(market: Market, seats: Placement) -> Text {
+pub fn placements(market: Market, seats: Placements) -> Text {
   var text = ""
   for district, members in market.districts {
     for number, applicant in members.applicants {
-      match seats[district][number] {
-        some(school) => text.add("{applicant.name}: {market.school(school).name}\n")
-        none => text.add("{applicant.name}: no seat\n")
+      first = seats.first[district][number]
+      last = if seats.second is some(second) { second[district][number] } else { first }
+      (before, after) = (seat_text(market, first), seat_text(market, last))
+      match applicant.attendance {
+        :late => text.add("{applicant.name}: applied late -> {after}\n")
+        :withdraws => text.add("{applicant.name}: {before} -> has withdrawn\n")
+        :stays if first == last => text.add("{applicant.name}: {before}\n")
+        :stays => text.add("{applicant.name}: {before} -> {after}\n")
       }
     }
   }
 
   text
+}
+
+fn seat_text(market: Market, seat: SchoolId?) -> Str {
+  if seat is some(school) { market.school(school).name } else { "no seat" }
 }
 
 // Describes a run whose placement was found to be right.

@@ -3,7 +3,7 @@
 import cli
 import random
 import ./cluster { Cluster }
-import ./market { Market, Placement }
+import ./market { Market, Placements }
 import ./node { Envelope }
 
 pub type Percent = Int where 0 <= it <= 100
@@ -31,8 +31,8 @@ pub type Event =
 
 pub data Counts { sent: Int = 0, lost: Int = 0, repeated: Int = 0, crashes: Int = 0 }
 
-// `placement` is none if the round didn't end, which would be a bug in the nodes' rules.
-pub data Outcome { placement: Placement?, last_closed_at: Int, counts: Counts }
+// `placements` is none if a round didn't end, which would be a bug in the nodes' rules.
+pub data Outcome { placements: Placements?, last_closed_at: Int, counts: Counts }
 
 // A node's `turn` is when it saves and sends, one tick after it has been given something to do.
 type Task =
@@ -84,7 +84,7 @@ pub fn run(market: Market, faults: Faults, seed: Int, watch: fn(Int, Event, Clus
   }
 
   Outcome {
-    placement: simulation.cluster.placement(),
+    placements: simulation.cluster.placement().map(first => Placements { first, second: none }),
     last_closed_at: simulation.last_closed_at,
     counts: simulation.counts,
   }

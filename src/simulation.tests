@@ -12,8 +12,8 @@ fn events_of(market: Market, faults: Faults, seed: Int) -> List<(Int, Event)> {
 // Runs a round, and checks the rules after every event.
 fn expect_good_round(market: Market, faults: Faults, seed: Int) {
   best = one_machine.solve(market)
-  outcome = run(market, faults, seed, (_, _, state) => cluster.expect_safe(state, best))
-  expect outcome.placement == best
+  outcome = run(market, faults, seed, (_, _, state) => cluster.expect_safe(state, best.first))
+  expect outcome.placements == best
 }
 
 test "a round ends as on one machine, whatever fails first" (
@@ -34,7 +34,7 @@ test "so does a crowded round among many districts" (seed: u32, calm_after: u8) 
 
 test "a round outlasts a long chain of rejections" {
   market = samples.chain_market(12)
-  expect one_machine.solve(market)[0] == [none]
+  expect one_machine.solve(market).first[0] == [none]
   expect_good_round(market, Faults { delay: each(1, 50), calm_after: each(0, 300) }, 1)
 }
 
