@@ -1,4 +1,4 @@
-// Every district's node and disk, and the packets between them. Its methods are all the things that
+// One round's nodes and journals, and the packets between them. Its methods are all the things that
 // can happen, and its caller chooses their order.
 part cluster_guarantees, cluster_proof, cluster_calm, cluster_ending, cluster_errands
 
@@ -14,7 +14,7 @@ import ./history {
   due_names_members, holds, is_due, is_lawful, is_within, saved_is_due, stays_due, stays_lawful,
 }
 import ./ledger { count_overflowed }
-import ./market { ApplicantId, Market, Placement, SchoolId }
+import ./market { ApplicantId, District, Market, Placement, SchoolId }
 import ./node { Envelope, Journal, Node, add_up_to_zero, is_backed_by }
 import ./notice { Notice, application, rejection }
 import ./outcome {
@@ -27,7 +27,8 @@ import ./stability { has_applicant, has_school, is_applicant_optimal, seats_of }
 pub data Server { journal: Journal = Journal {}, node: Node? = none }
 
 pub type Cluster {
-  pub readonly market: Market,
+  // The round's lists, which no code needs all together. Each node is given its part as it starts.
+  pub readonly market: ProofOnly<Market>,
   pub readonly servers: List<Server>,
   pub readonly packets: Map<Int, Envelope> = Map(),
   pub readonly sent_count: Int = 0,  // Packets are numbered from 0, in the order they were sent.
@@ -49,18 +50,19 @@ pub type Cluster {
   }
 
 // No node is running yet.
-pub fn Cluster.new(take market: Market) -> Cluster {
-  claim result.market == old market
+pub fn Cluster.new(market: ProofOnly<Market>, district_count: Size) -> Cluster {
+  proved require district_count == market.districts.size
+  claim result.market == market
 
-  servers = market.districts.map(_ => Server {})
-  Cluster { market, servers }
+  Cluster { market, servers: List.filled(district_count, Server {}) }
 }
 
 pub fn Cluster.is_running(self, district: Size) -> Bool { @servers[district].node is not none }
 
 // Starts a district's node. It gets its own part of the market and its own journal, and no more.
-pub fn Cluster.start(edit self, district: Size) {
+pub fn Cluster.start(edit self, district: Size, members: District) {
   require district < @servers.size
+  proved require members == @market.districts[district]
   claim never panics except [count_overflowed]
   claim terminates
 
@@ -70,9 +72,7 @@ pub fn Cluster.start(edit self, district: Size) {
     other == district or identical(@servers[other], server)
   }
 
-  edit server = @servers[district]
-  members = @market.districts[district]
-  server.node = Node.start(district, members, @market.districts.size, server.journal)
+  @servers[district].node = Node.start(district, members, @servers.size, @servers[district].journal)
 }
 
 // Stops a node, which loses its memory. If it was in the middle of a save, then the first

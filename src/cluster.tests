@@ -3,10 +3,12 @@ import ./market_file
 import ./one_machine
 import ./samples
 
+fn cluster_for(market: Market) -> Cluster { Cluster(proof_only(market), market.districts.size) }
+
 // Checks the rules that hold at every moment. `best` is one machine's placement.
-pub fn expect_safe(cluster: Cluster, best: Placement) {
+pub fn expect_safe(cluster: Cluster, market: Market, best: Placement) {
   var seated = Set<ApplicantId>()
-  for district, members in cluster.market.districts {
+  for district, members in market.districts {
     for number, school in members.schools {
       id = SchoolId { district, number }
       roster = cluster.roster(id) else continue
@@ -43,10 +45,10 @@ fn expect_nothing_pending(cluster: Cluster, best: Placement) {
 }
 
 // Every node retries, and all that leads to is delivered.
-fn Cluster.run_calm_period(edit self) {
+fn Cluster.run_calm_period(edit self, market: Market) {
   var next = @sent_count
   for district in 0..@servers.size {
-    if @servers[district].node is none { @start(district) }
+    if @servers[district].node is none { @start(district, market.districts[district]) }
     @retry(district)
     @commit(district)
   }
@@ -60,12 +62,12 @@ fn Cluster.run_calm_period(edit self) {
 
 // Has one thing happen at random, and checks the rules. No packet is discarded here, so any that
 // was ever sent can turn up again, however stale it is.
-fn Cluster.take_random_step(edit self, edit rng: random.Rng, best: Placement) {
+fn Cluster.take_random_step(edit self, edit rng: random.Rng, market: Market, best: Placement) {
   district = rng.below(@servers.size)
   was_closed = @servers[district].journal.is_closed
   match rng.below(20) {
     0 => @crash(district, rng.below(3))
-    1..=2 => if @servers[district].node is none { @start(district) }
+    1..=2 => if @servers[district].node is none { @start(district, market.districts[district]) }
     3 => @retry(district)
     4..=7 => @commit(district)
     else => if @sent_count > 0 {
@@ -74,7 +76,7 @@ fn Cluster.take_random_step(edit self, edit rng: random.Rng, best: Placement) {
     }
   }
 
-  expect_safe(self, best)
+  expect_safe(self, market, best)
   if was_closed and @servers[district].node is not none {
     expect @final_offers(district) is not none
   }
@@ -84,28 +86,29 @@ test "the rules hold in any order of events, and a calm period ends the round" (
   seed: u32,
   steps: u8,
 ) {
-  var cluster = Cluster(each(samples.random_market(seed, 5, 3), samples.crowded_market(seed)))
-  var rng = random.new(seed)
-  best = one_machine.solve(cluster.market).first
-  for _ in 0..4 * Int(steps) { cluster.take_random_step(edit rng, best) }
+  market = each(samples.random_market(seed, 5, 3), samples.crowded_market(seed))
+  var cluster = cluster_for(market), rng = random.new(seed)
+  best = one_machine.solve(market).first
+  for _ in 0..4 * Int(steps) { cluster.take_random_step(edit rng, market, best) }
 
   // One period settles every applicant, and in the next the nodes all find that out.
-  for _ in 0..2 { cluster.run_calm_period() }
+  for _ in 0..2 { cluster.run_calm_period(market) }
   expect cluster.placement() == best
-  expect_safe(cluster, best)
+  expect_safe(cluster, market, best)
 }
 
 // Random steps alone seldom bring a large round to its end, which is where a mistake would hurt.
 test "the rules hold in any order of events while a large round is closing" {
   var partly_closed_count = 0
   for seed in 0..20 {
-    var cluster = Cluster(samples.crowded_market(seed)), rng = random.new(seed)
-    best = one_machine.solve(cluster.market).first
-    cluster.run_calm_period()
-    for _ in 0..300 { cluster.take_random_step(edit rng, best) }
+    market = samples.crowded_market(seed)
+    var cluster = cluster_for(market), rng = random.new(seed)
+    best = one_machine.solve(market).first
+    cluster.run_calm_period(market)
+    for _ in 0..300 { cluster.take_random_step(edit rng, market, best) }
     closed_count = cluster.servers.count(server => server.journal.is_closed)
     if 0 < closed_count < cluster.servers.size { partly_closed_count += 1 }
-    cluster.run_calm_period()
+    cluster.run_calm_period(market)
     expect cluster.placement() == best
   }
 
@@ -126,11 +129,12 @@ fn Cluster.random_lap(self, edit rng: random.Rng) -> List<CalmStep> {
 
 // The claim on `run_laps` would say nothing if no steps counted as a lap.
 test "laps can be found after any failures, and they end the round" (seed: u32, steps: u8) {
-  var cluster = Cluster(samples.random_market(seed, 5, 3)), rng = random.new(seed)
-  best = one_machine.solve(cluster.market).first
-  for _ in 0..steps { cluster.take_random_step(edit rng, best) }
+  market = samples.random_market(seed, 5, 3)
+  var cluster = cluster_for(market), rng = random.new(seed)
+  best = one_machine.solve(market).first
+  for _ in 0..steps { cluster.take_random_step(edit rng, market, best) }
   for district in 0..cluster.servers.size {
-    if not cluster.is_running(district) { cluster.start(district) }
+    if not cluster.is_running(district) { cluster.start(district, market.districts[district]) }
   }
 
   // Five applicants have at most 15 choices.
@@ -146,8 +150,9 @@ test "laps can be found after any failures, and they end the round" (seed: u32, 
 }
 
 test "steps that leave out a retry, a commit or a packet aren't a lap" {
-  var cluster = Cluster(market_file.parse("district n\nschool oak 1: ann\napplicant ann: oak"))
-  cluster.start(0)
+  market = market_file.parse("district n\nschool oak 1: ann\napplicant ann: oak")
+  var cluster = cluster_for(market)
+  cluster.start(0, market.districts[0])
   expect cluster.run_laps([[:retry(0), :commit(0)]]) == 1
 
   var lap: List<CalmStep> = [:arrive(0), :commit(0), :retry(0)]

@@ -45,6 +45,7 @@ type Task =
 data Appointment { time: Int, order: Int, task: Task }
 
 type Simulation {
+  market: Market,
   cluster: Cluster,
   faults: Faults,
   rng: random.Rng,
@@ -64,7 +65,8 @@ pub fn run(market: Market, faults: Faults, seed: Int, watch: fn(Int, Event, Clus
     uses nothing {
   has_turn_coming = market.districts.map(_ => false)
   var simulation = Simulation {
-    cluster: Cluster(market),
+    market,
+    cluster: Cluster(proof_only(market), market.districts.size),
     faults,
     rng: random.new(seed),
     has_turn_coming,
@@ -123,7 +125,7 @@ fn Simulation.strikes(edit self, chance: Percent) -> Bool {
 fn Simulation.perform(edit self, task: Task) {
   match task {
     :start(district) => {
-      @cluster.start(district)
+      @cluster.start(district, @market.districts[district])
       @events.push(:started(district))
       @retry(district)
     }

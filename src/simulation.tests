@@ -12,7 +12,8 @@ fn events_of(market: Market, faults: Faults, seed: Int) -> List<(Int, Event)> {
 // Runs a round, and checks the rules after every event.
 fn expect_good_round(market: Market, faults: Faults, seed: Int) {
   best = one_machine.solve(market)
-  outcome = run(market, faults, seed, (_, _, state) => cluster.expect_safe(state, best.first))
+  outcome =
+    run(market, faults, seed, (_, _, state) => cluster.expect_safe(state, market, best.first))
   expect outcome.placements == best
 }
 
