@@ -1,4 +1,7 @@
 // The districts that share an admissions round, with their applicants and schools.
+part market_rounds
+
+import ./stability { seat_of }
 
 // An id is also an address: it says which district's node to write to.
 pub data ApplicantId { district: Size, number: Size }

@@ -5,7 +5,7 @@
 // offers final, when the districts' balances add up to 0. Balances never rise, so a stale one can
 // only make it wait.
 import ./ledger { Ledger, count_overflowed }
-import ./market { District, SchoolId }
+import ./market { ApplicantId, District, SchoolId }
 import ./notice { Notice }
 
 pub type Message =
@@ -215,6 +215,12 @@ pub fn Node.commit(edit self, edit journal: Journal) -> List<Envelope> {
 pub fn Node.final_offers(self) -> List<SchoolId?>? {
   if not @is_closed { return none }
   @ledger.searches.map(search => search.current())
+}
+
+// Who holds a seat at each of this district's schools, once the offers are final.
+pub fn Node.final_rosters(self) -> List<List<ApplicantId>>? {
+  if not @is_closed { return none }
+  @ledger.intakes.map(intake => intake.roster())
 }
 
 fn Node.send(edit self, to: Size, message: Message) {

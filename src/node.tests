@@ -1,4 +1,3 @@
-import ./market { ApplicantId }
 import ./market_file
 import ./notice { application, rejection }
 
@@ -77,12 +76,13 @@ test "offers aren't final while an application is on its way, and then survive a
   // Elm has taken ann. The south's older balance arrives last, and is ignored.
   node.receive(south, :balance(0))
   node.receive(south, :balance(1))
-  expect node.final_offers() is none
+  expect node.final_offers() is none and node.final_rosters() is none
   _ = node.commit(edit journal)
   expect node.final_offers() is some(offers) and offers == [elm]
 
   node = start_north(journal)
   expect node.final_offers() is some(offers) and offers == [elm]
+  expect node.final_rosters() is some(rosters) and rosters == [[bo]]
 
   // It has nothing more to ask, but the south may still need its answer.
   node.receive(south, :question)

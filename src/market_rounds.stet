@@ -1,0 +1,71 @@
+// Each round is ordinary deferred acceptance, on lists of its own. A district works out its part of
+// those alone. Whoever sits a round out has an empty list in it, so ids are the same in both.
+part of market
+
+pub fn District.in_first_round(self) -> District {
+  District { ..self, applicants: @applicants.map(applicant => applicant.unless(:late)) }
+}
+
+// `rosters` has those who hold each school's first offer.
+pub fn District.in_second_round(self, rosters: [List<ApplicantId>]) -> District {
+  proved require rosters.size == @schools.size
+
+  District {
+    name: @name,
+    applicants: @applicants.map(applicant => applicant.unless(:withdraws)),
+    schools: List.filled_by(@schools.size, number => @schools[number].favoring(rosters[number])),
+  }
+}
+
+fn Applicant.unless(self, absent: Attendance) -> Applicant {
+  if @attendance == absent { Applicant { ..self, choices: Ranking { order: [] } } } else { self }
+}
+
+fn School.favoring(self, roster: [ApplicantId]) -> School {
+  holders = Set.of(roster)
+  order =
+    @ranking.order.filter(id => holders.has(id)) + @ranking.order.filter(id => not holders.has(id))
+  School { name: @name, seats: @seats, ranking: Ranking { order } }
+}
+
+// The rest of this file says what the two rounds are, for claims.
+
+// The late applicants apply nowhere.
+pub spec fn first_market(market: Market) -> Market {
+  districts = market.districts.map(members => District {
+    ..members,
+    applicants: without_lists(members.applicants, :late),
+  })
+
+  Market { districts, has_second_round: market.has_second_round }
+}
+
+// Those who withdraw apply nowhere, and the schools' rankings depend on the `first` placement.
+pub spec fn second_market(market: Market, first: Placement) -> Market {
+  districts = range_list(0, market.districts.size)
+    .map(district => second_district(market.districts[district], district, first))
+  Market { districts, has_second_round: market.has_second_round }
+}
+
+spec fn second_district(members: District, district: Size, first: Placement) -> District {
+  District {
+    name: members.name,
+    applicants: without_lists(members.applicants, :withdraws),
+    schools: range_list(0, members.schools.size)
+      .map(number => second_school(members.schools[number], SchoolId { district, number }, first)),
+  }
+}
+
+// It ranks first those who hold its first offer, and then the rest, each in the list's order.
+spec fn second_school(school: School, id: SchoolId, first: Placement) -> School {
+  holders = school.ranking.order.filter(applicant => seat_of(first, applicant) == id)
+  others = school.ranking.order.filter(applicant => seat_of(first, applicant) != id)
+  School { ..school, ranking: Ranking { order: holders + others } }
+}
+
+spec fn without_lists(applicants: [Applicant], absent: Attendance) -> [Applicant] {
+  applicants.map(applicant => Applicant {
+    ..applicant,
+    choices: if applicant.attendance == absent { Ranking { order: [] } } else { applicant.choices },
+  })
+}
