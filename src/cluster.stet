@@ -32,7 +32,8 @@ pub type Cluster {
   pub readonly servers: List<Server>,
   pub readonly packets: Map<Int, Envelope> = Map(),
   pub readonly sent_count: Int = 0,  // Packets are numbered from 0, in the order they were sent.
-  history: ProofOnly<List<Notice>> = proof_only([]),  // what the journals hold, in the order saved
+  // what the journals hold, in the order saved
+  pub readonly history: ProofOnly<List<Notice>> = proof_only([]),
 }
   claim @servers.size == @market.districts.size and is_lawful(@market, @history)
   claim every district, server in @servers { is_sound(@market, @history, district, server) }
@@ -160,6 +161,14 @@ pub fn Cluster.final_offers(self, district: Size) -> List<SchoolId?>? {
 
   proof if @servers[district].journal.is_closed { closed_node_is_current(self, district) }
   (try @servers[district].node).final_offers()
+}
+
+// Who holds a seat at each of a district's schools, if its node is running and has closed the
+// round.
+pub fn Cluster.final_rosters(self, district: Size) -> List<List<ApplicantId>>? {
+  require district < @servers.size
+
+  (try @servers[district].node).final_rosters()
 }
 
 // The result, once every district has final offers.

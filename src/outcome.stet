@@ -18,6 +18,13 @@ pub spec fn current_choice(market: Market, history: [Notice], applicant: Applica
   choices[position]
 }
 
+pub spec fn current_placement(market: Market, history: [Notice]) -> Placement {
+  range_list(0, market.districts.size).map(district => {
+    range_list(0, market.districts[district].applicants.size)
+      .map(number => current_choice(market, history, ApplicantId { district, number }))
+  })
+}
+
 // Everyone holds a seat at their current choice, or has run out of choices.
 pub spec fn is_settled(market: Market, history: [Notice]) -> Bool {
   every applicant: ApplicantId {

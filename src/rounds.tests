@@ -1,0 +1,119 @@
+import random
+import ./cluster
+import ./market_file
+import ./one_machine
+import ./samples
+
+// Checks the rules that hold at every moment, in each round. `best` is what one machine computes.
+pub fn expect_safe(rounds: Rounds, best: Placements) {
+  cluster.expect_safe(rounds.first, rounds.market, best.first)
+  if rounds.second is some(second) {
+    cluster.expect_safe(second, rounds.market, best.second else panic("it has a second round"))
+  }
+
+  for district in 0..rounds.market.districts.size {
+    expect rounds.is_running(:second, district)
+      == (best.second is not none and rounds.first.final_offers(district) is not none)
+  }
+}
+
+fn Rounds.sent_count(self, round: Round) -> Int { @cluster(round)?.sent_count else 0 }
+
+// Every machine retries, and all that leads to in this round is delivered.
+fn Rounds.run_calm_period(edit self, round: Round) {
+  var next = @sent_count(round)
+  for district in 0..@market.districts.size {
+    if not @is_running(:first, district) { @start(district) }
+    @retry(district)
+    @commit(district)
+  }
+
+  while @cluster(round)?.packets.get(next)?.to is some(to) {
+    @deliver(PacketId { round, number: next })
+    @commit(to)
+    next += 1
+  }
+}
+
+// Has one thing happen at random, and checks the rules. No packet is discarded here, so any that
+// was ever sent, in either round, can turn up again.
+fn Rounds.take_random_step(edit self, edit rng: random.Rng, best: Placements) {
+  district = rng.below(@market.districts.size)
+  match rng.below(20) {
+    0 => @crash(district, rng.below(3))
+    1..=2 => if not @is_running(:first, district) { @start(district) }
+    3 => @retry(district)
+    4..=7 => @commit(district)
+    else => {
+      round = Round.all[rng.below(2)]
+      count = @sent_count(round)
+      reach = if rng.below(3) == 0 { count } else { min(count, 12) }
+      if count > 0 {
+        @deliver(PacketId { round, number: count - 1 - rng.below(reach) })
+      }
+    }
+  }
+
+  expect_safe(self, best)
+}
+
+test "the rules hold in any order of events, and calm periods end both rounds" (
+  seed: u32,
+  steps: u8,
+) {
+  drawn = each(samples.random_market(seed, 5, 3), samples.crowded_market(seed))
+  var rounds = Rounds(samples.with_changes(drawn, seed)), rng = random.new(seed)
+  best = one_machine.solve(rounds.market)
+  for round in Round.all {
+    for _ in 0..2 * Int(steps) { rounds.take_random_step(edit rng, best) }
+    for _ in 0..2 { rounds.run_calm_period(round) }
+  }
+
+  expect rounds.placements() == best
+  expect_safe(rounds, best)
+}
+
+test "the rules hold while some districts are in the second round and others in the first" {
+  var overlap_count = 0
+  for seed in 0..20 {
+    market = samples.with_changes(samples.crowded_market(seed), seed)
+    var rounds = Rounds(market), rng = random.new(seed), has_overlapped = false
+    best = one_machine.solve(market)
+    rounds.run_calm_period(:first)
+    for _ in 0..800 {
+      rounds.take_random_step(edit rng, best)
+      if rounds.sent_count(:second) > 0
+          and rounds.first.servers.any(server => not server.journal.is_closed) {
+        has_overlapped = true
+      }
+    }
+
+    if has_overlapped { overlap_count += 1 }
+    for round in [Round.first, :second, :second] { rounds.run_calm_period(round) }
+    expect rounds.placements() == best
+  }
+
+  expect overlap_count >= 5
+}
+
+// Oak likes gil better, so a node that forgot its first offer would take it back from ann.
+test "a crash between the rounds doesn't cost anyone their first offer" {
+  market = market_file.parse("district n\nschool oak 1: gil ann\napplicant ann: oak\nlate gil: oak")
+  var rounds = Rounds(market)
+  rounds.run_calm_period(:first)
+  expect rounds.is_running(:second, 0) and rounds.sent_count(:second) == 0
+  expect rounds.placements() is none
+
+  rounds.crash(0, 0)
+  expect not rounds.is_running(:first, 0) and not rounds.is_running(:second, 0)
+  rounds.run_calm_period(:second)
+  expect rounds.placements() is some(Placements { first, second: some(second) })
+    and second == first
+    and first[0][0] is not none
+}
+
+test "a market with neither line never starts a second round" (seed: u32) {
+  var rounds = Rounds(samples.random_market(seed, 5, 3))
+  for _ in 0..3 { rounds.run_calm_period(:first) }
+  expect rounds.second is none and rounds.placements() == one_machine.solve(rounds.market)
+}
