@@ -43,10 +43,12 @@ pub fn event(market: Market, tick: Int, happened: Event) -> Text {
       "{market.districts[district].name} saves {count.with_noun("notice", "notices")}"
     :crashed(district, written, unsaved) =>
       "{market.districts[district].name} crashes, having saved {written} of {unsaved} new notices"
-    :closed(district) => "{market.districts[district].name} makes its offers final"
-    :packet(fate, number, envelope) => {
+    :closed(:first, district) => "{market.districts[district].name} makes its offers final"
+    :closed(:second, district) => "{market.districts[district].name} makes its second offers final"
+    :packet(fate, number, round, envelope) => {
       route = "{market.districts[envelope.from].name} > {market.districts[envelope.to].name}"
-      "#{number} {fate.name} {route}: {message_text(market, envelope.message)}"
+      label = if market.has_second_round { "[round {round.number}] " } else { "" }
+      "#{number} {fate.name} {route}: {label}{message_text(market, envelope.message)}"
     }
   }
 

@@ -41,6 +41,8 @@ pub fn Rounds.is_closed(self, round: Round, district: Size) -> Bool {
   @cluster(round) is some(cluster) and cluster.servers[district].journal.is_closed
 }
 
+pub fn Rounds.sent_count(self, round: Round) -> Int { @cluster(round)?.sent_count else 0 }
+
 pub fn Rounds.last_round(self) -> Round {
   if @market.has_second_round { :second } else { :first }
 }

@@ -17,8 +17,6 @@ pub fn expect_safe(rounds: Rounds, best: Placements) {
   }
 }
 
-fn Rounds.sent_count(self, round: Round) -> Int { @cluster(round)?.sent_count else 0 }
-
 // Every machine retries, and all that leads to in this round is delivered.
 fn Rounds.run_calm_period(edit self, round: Round) {
   var next = @sent_count(round)

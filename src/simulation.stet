@@ -1,10 +1,11 @@
-// Runs a cluster in simulated time, on a network and on machines that fail. Every choice comes from
-// one seeded generator, so a run can be replayed from its seed.
+// Runs a market's rounds in simulated time, on a network and on machines that fail. Every choice
+// comes from one seeded generator, so a run can be replayed from its seed.
+import arrays
 import cli
 import random
-import ./cluster { Cluster }
 import ./market { Market, Placements }
 import ./node { Envelope }
+import ./rounds { PacketId, Round, Rounds }
 
 pub type Percent = Int where 0 <= it <= 100
 pub type Delay = Int where 1 <= it <= 4_294_967_295
@@ -19,34 +20,32 @@ pub data Faults {
 
 pub Faults is cli.Cli
 
-// A packet is `missed` if it arrives while its node is down.
+// A packet is `missed` if it arrives while its node is down, or hasn't started that round yet.
 pub type Fate = sent | lost | delivered | missed | repeated
 
 pub type Event =
   | started(district: Size)
   | saved(district: Size, count: Size)
   | crashed(district: Size, written: Size, unsaved: Size)
-  | closed(district: Size)
-  | packet(Fate, number: Int, Envelope)
+  | closed(Round, district: Size)
+  | packet(Fate, number: Int, Round, Envelope)
 
 pub data Counts { sent: Int = 0, lost: Int = 0, repeated: Int = 0, crashes: Int = 0 }
 
 // `placements` is none if a round didn't end, which would be a bug in the nodes' rules.
 pub data Outcome { placements: Placements?, last_closed_at: Int, counts: Counts }
 
+// Each round numbers its own packets. A trace gives them one series of numbers for the whole run.
+data Packet { id: PacketId, number: Int }
+
 // A node's `turn` is when it saves and sends, one tick after it has been given something to do.
-type Task =
-  | start(district: Size)
-  | timer(district: Size)
-  | turn(district: Size)
-  | arrive(packet: Int)
+type Task = start(district: Size) | timer(district: Size) | turn(district: Size) | arrive(Packet)
 
 // `order` breaks ties, so that a replay doesn't depend on how the heap does.
 data Appointment { time: Int, order: Int, task: Task }
 
 type Simulation {
-  market: Market,
-  cluster: Cluster,
+  rounds: Rounds,
   faults: Faults,
   rng: random.Rng,
   now: Int = 0,
@@ -58,15 +57,14 @@ type Simulation {
   counts: Counts = Counts {},
 }
 
-// Runs a round until the network falls silent. `watch` is given each event, with its tick and the
-// cluster as it then stands. It may use no port, so no clock or other randomness can spoil a
+// Runs until the network falls silent. `watch` is given each event, with its tick and the
+// rounds as they then stand. It may use no port, so no clock or other randomness can spoil a
 // replay.
-pub fn run(market: Market, faults: Faults, seed: Int, watch: fn(Int, Event, Cluster)) -> Outcome
+pub fn run(market: Market, faults: Faults, seed: Int, watch: fn(Int, Event, Rounds)) -> Outcome
     uses nothing {
   has_turn_coming = market.districts.map(_ => false)
   var simulation = Simulation {
-    market,
-    cluster: Cluster(proof_only(market), market.districts.size),
+    rounds: Rounds(market),
     faults,
     rng: random.new(seed),
     has_turn_coming,
@@ -81,12 +79,12 @@ pub fn run(market: Market, faults: Faults, seed: Int, watch: fn(Int, Event, Clus
   while simulation.agenda.pop(comes_first) is some(next) and next.time <= deadline {
     simulation.now = next.time
     simulation.perform(next.task)
-    for event in simulation.events { watch(next.time, event, simulation.cluster) }
+    for event in simulation.events { watch(next.time, event, simulation.rounds) }
     simulation.events.clear()
   }
 
   Outcome {
-    placements: simulation.cluster.placement().map(first => Placements { first, second: none }),
+    placements: simulation.rounds.placements(),
     last_closed_at: simulation.last_closed_at,
     counts: simulation.counts,
   }
@@ -100,10 +98,12 @@ fn Faults.retry_period(self) -> Int { 2 * @delay + 3 }
 fn Faults.longest_absence(self) -> Int { 4 * @retry_period() }
 
 // A round that's still open at this tick is stuck. Once all is calm and every node is back, each
-// retry period gets at least one new notice saved, and a choice leads to at most two notices.
+// retry period gets at least one new notice saved, and a choice leads to at most two notices. The
+// second round may not get anywhere before the first has ended, so it has as long again.
 fn Faults.deadline(self, market: Market) -> Int {
   choices = market.districts.sum(d => d.applicants.sum(applicant => applicant.choices.order.size))
-  Int(@calm_after) + @longest_absence() + (2 * choices + 4) * @retry_period()
+  round_count = if market.has_second_round { 2 } else { 1 }
+  Int(@calm_after) + @longest_absence() + round_count * (2 * choices + 4) * @retry_period()
 }
 
 fn comes_first(a: Appointment, b: Appointment) -> Bool { (a.time, a.order) < (b.time, b.order) }
@@ -125,11 +125,11 @@ fn Simulation.strikes(edit self, chance: Percent) -> Bool {
 fn Simulation.perform(edit self, task: Task) {
   match task {
     :start(district) => {
-      @cluster.start(district, @market.districts[district])
+      @rounds.start(district)
       @events.push(:started(district))
       @retry(district)
     }
-    :timer(district) => if not @cluster.servers[district].journal.is_closed {
+    :timer(district) => if not @rounds.is_closed(@rounds.last_round(), district) {
       @retry(district)
       @schedule(@faults.retry_period(), :timer(district))
     }
@@ -142,18 +142,20 @@ fn Simulation.perform(edit self, task: Task) {
 }
 
 fn Simulation.retry(edit self, district: Size) {
-  @cluster.retry(district)
+  @rounds.retry(district)
   @give_turn(district)
 }
 
 fn Simulation.give_turn(edit self, district: Size) {
-  if @has_turn_coming[district] or not @cluster.is_running(district) { return }
+  if @has_turn_coming[district] or not @rounds.is_running(:first, district) { return }
   @has_turn_coming[district] = true
   @schedule(1, :turn(district))
 }
 
 fn Simulation.unsaved_count(self, district: Size) -> Size {
-  node = @cluster.servers[district].node else panic("only a running node gets a turn")
+  round: Round = if @rounds.is_running(:second, district) { :second } else { :first }
+  node =
+    @rounds.cluster(round)?.servers[district].node else panic("only a running node gets a turn")
   node.unsaved.size
 }
 
@@ -161,7 +163,7 @@ fn Simulation.unsaved_count(self, district: Size) -> Size {
 fn Simulation.crash(edit self, district: Size) {
   unsaved = @unsaved_count(district)
   written = @rng.between(0, unsaved)
-  @cluster.crash(district, written)
+  @rounds.crash(district, written)
   @events.push(:crashed(district, written, unsaved))
   @counts.crashes += 1
   @schedule_within(@faults.longest_absence(), :start(district))
@@ -169,44 +171,57 @@ fn Simulation.crash(edit self, district: Size) {
 
 fn Simulation.commit(edit self, district: Size) {
   unsaved = @unsaved_count(district)
-  was_closed = @cluster.servers[district].journal.is_closed
-  first_packet = @cluster.sent_count
-  @cluster.commit(district)
+  was_closed = arrays.map([Round.first, :second], round => @rounds.is_closed(round, district))
+  sent_before = arrays.map([Round.first, :second], round => @rounds.sent_count(round))
+  @rounds.commit(district)
   if unsaved > 0 { @events.push(:saved(district, unsaved)) }
-  if @cluster.servers[district].journal.is_closed and not was_closed {
-    @events.push(:closed(district))
-    @last_closed_at = @now
-  }
+  for round in Round.all {
+    if @rounds.is_closed(round, district) and not was_closed[Int(round)] {
+      @events.push(:closed(round, district))
+      @last_closed_at = @now
 
-  for packet in first_packet..@cluster.sent_count { @launch(packet) }
+      // The second round's node has just started.
+      if round != @rounds.last_round() { @retry(district) }
+    }
+
+    for number in sent_before[Int(round)]..@rounds.sent_count(round) {
+      @launch(PacketId { round, number })
+    }
+  }
 }
 
-fn Simulation.launch(edit self, packet: Int) {
+fn Simulation.launch(edit self, id: PacketId) {
+  packet = Packet { id, number: @counts.sent }
   @note(:sent, packet)
   @counts.sent += 1
   if @strikes(@faults.loss) {
     @note(:lost, packet)
     @counts.lost += 1
-    @cluster.discard(packet)
+    @rounds.discard(id)
   } else {
     @schedule_within(@faults.delay, :arrive(packet))
   }
 }
 
-fn Simulation.arrive(edit self, packet: Int) {
-  district = @cluster.packets[packet].to
-  @note(if @cluster.is_running(district) { :delivered } else { :missed }, packet)
-  @cluster.deliver(packet)
+fn Simulation.arrive(edit self, packet: Packet) {
+  district = @envelope(packet.id).to
+  @note(if @rounds.is_running(packet.id.round, district) { :delivered } else { :missed }, packet)
+  @rounds.deliver(packet.id)
   @give_turn(district)
   if @strikes(@faults.repeat) {
     @note(:repeated, packet)
     @counts.repeated += 1
     @schedule_within(@faults.longest_absence(), :arrive(packet))
   } else {
-    @cluster.discard(packet)
+    @rounds.discard(packet.id)
   }
 }
 
-fn Simulation.note(edit self, fate: Fate, packet: Int) {
-  @events.push(:packet(fate, packet, @cluster.packets[packet]))
+fn Simulation.note(edit self, fate: Fate, packet: Packet) {
+  @events.push(:packet(fate, packet.number, packet.id.round, @envelope(packet.id)))
+}
+
+fn Simulation.envelope(self, id: PacketId) -> Envelope {
+  cluster = @rounds.cluster(id.round) else panic("the round that sent a packet has started")
+  cluster.packets[id.number]
 }

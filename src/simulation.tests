@@ -1,4 +1,3 @@
-import ./cluster
 import ./market_file
 import ./one_machine
 import ./samples
@@ -12,8 +11,7 @@ fn events_of(market: Market, faults: Faults, seed: Int) -> List<(Int, Event)> {
 // Runs a round, and checks the rules after every event.
 fn expect_good_round(market: Market, faults: Faults, seed: Int) {
   best = one_machine.solve(market)
-  outcome =
-    run(market, faults, seed, (_, _, state) => cluster.expect_safe(state, market, best.first))
+  outcome = run(market, faults, seed, (_, _, state) => rounds.expect_safe(state, best))
   expect outcome.placements == best
 }
 
@@ -26,17 +24,53 @@ test "a round ends as on one machine, whatever fails first" (
   calm_after: u8,
 ) {
   faults = Faults { loss, repeat, crash, delay: u32(extra_delay) + 1, calm_after }
-  expect_good_round(samples.random_market(seed, 5, 3), faults, seed)
+  market = samples.random_market(seed, 5, 3)
+  expect_good_round(each(market, samples.with_changes(market, seed)), faults, seed)
 }
 
 test "so does a crowded round among many districts" (seed: u32, calm_after: u8) {
-  expect_good_round(samples.crowded_market(seed), Faults { crash: 10, calm_after }, seed)
+  market = samples.crowded_market(seed)
+  expect_good_round(
+    each(market, samples.with_changes(market, seed)),
+    Faults { crash: 10, calm_after },
+    seed,
+  )
 }
 
 test "a round outlasts a long chain of rejections" {
   market = samples.chain_market(12)
   expect one_machine.solve(market).first[0] == [none]
   expect_good_round(market, Faults { delay: each(1, 50), calm_after: each(0, 300) }, 1)
+}
+
+// The withdrawal changes nothing, so the whole chain has to be run again.
+test "both rounds outlast a long chain of rejections" {
+  text = samples.file_text(samples.chain_market(12))
+  market = market_file.parse("{text}applicant ann:\nwithdraw ann")
+  expect_good_round(market, Faults { delay: each(1, 50), calm_after: each(0, 300) }, 1)
+}
+
+test "the rounds overlap, and a node can crash between them" {
+  market = samples.with_changes(samples.chain_market(3), 1)
+  faults = Faults { crash: 20, calm_after: u32.max_value() }
+  var seen = Set<Text>()
+  for seed in 0..10 {
+    var are_between = Set<Size>()
+    _ = run(market, faults, seed, (_, event, state) => match event {
+      :packet(:missed, _, :second, envelope) if state.is_running(:first, envelope.to) => {
+        seen.add("too early")
+      }
+      :packet(:delivered, _, :first, envelope) if state.is_running(:second, envelope.to) => {
+        seen.add("from the first round")
+      }
+      :closed(:first, district) => { are_between.add(district) }
+      :packet(:sent, _, :second, envelope) => { are_between.swap_remove(envelope.from) }
+      :crashed(district, _, _) if are_between.has(district) => { seen.add("crashed between") }
+      else => {}
+    })
+  }
+
+  expect seen == Set.of<Text>(["too early", "from the first round", "crashed between"])
 }
 
 test "a round can end while the faults go on" {
@@ -46,7 +80,8 @@ test "a round can end while the faults go on" {
 
 test "a round outlasts each fault at its worst" {
   faults = Faults { loss: each(0, 100), repeat: each(0, 100), crash: each(0, 100), calm_after: 100 }
-  expect_good_round(samples.random_market(2, 5, 3), faults, 1)
+  market = samples.random_market(2, 5, 3)
+  expect_good_round(each(market, samples.with_changes(market, 2)), faults, 1)
 }
 
 test "a round ends with no applicants, no schools or no districts" {
@@ -55,7 +90,8 @@ test "a round ends with no applicants, no schools or no districts" {
 }
 
 test "the same seed gives the same run, and another seed doesn't" {
-  market = samples.random_market(2, 8, 4)
+  drawn = samples.random_market(2, 8, 4)
+  market = each(drawn, samples.with_changes(drawn, 2))
   expect events_of(market, Faults {}, 7) == events_of(market, Faults {}, 7)
   expect events_of(market, Faults {}, 7) != events_of(market, Faults {}, 8)
 }
@@ -65,27 +101,31 @@ test "every kind of fault really happens, and none after the calm" {
   timed = events_of(samples.random_market(2, 30, 4), faults, 1)
   events = timed.map(pair => pair.1)
   for fate in Fate.all {
-    expect events.any(event => event is :packet(found, _, _) and found == fate)
+    expect events.any(event => event is :packet(found, _, _, _) and found == fate)
   }
 
   expect events.any(event => event is :crashed(_, written, unsaved) and 0 < written < unsaved)
 
   // A packet overtakes one that was sent before it, and some are delivered twice.
-  delivered =
-    events.filter_map(event => if event is :packet(:delivered, number, _) { number } else { none })
+  delivered = events.filter_map(event => if event is :packet(:delivered, number, _, _) {
+    number
+  } else {
+    none
+  })
+
   expect not Set.of(delivered).keys().is_sorted() and Set.of(delivered).size < delivered.size
 
   calm = timed.filter(pair => pair.0 >= 200).map(pair => pair.1)
-  expect calm.any(event => event is :closed(_))
-  expect not calm.any(event => event is :crashed(_, _, _) | :packet(:lost | :repeated, _, _))
+  expect calm.any(event => event is :closed(_, _))
+  expect not calm.any(event => event is :crashed(_, _, _) | :packet(:lost | :repeated, _, _, _))
 }
 
 // The ticks that each packet took to arrive for the first time.
 fn delays_in(events: [(Int, Event)]) -> List<Int> {
   var sent_at = Map<Int, Int>(), delays = List<Int>()
   for (tick, event) in events {
-    if event is :packet(:sent, number, _) { sent_at[number] = tick }
-    if event is :packet(:delivered | :missed, number, _)
+    if event is :packet(:sent, number, _, _) { sent_at[number] = tick }
+    if event is :packet(:delivered | :missed, number, _, _)
         and sent_at.swap_remove(number) is some(start) {
       delays.push(tick - start)
     }
@@ -108,7 +148,7 @@ test "the longest delay that can be asked for is used too" {
 }
 
 fn fate_count(events: [(Int, Event)], fate: Fate) -> Int {
-  events.count(((_, event)) => event is :packet(found, _, _) and found == fate)
+  events.count(((_, event)) => event is :packet(found, _, _, _) and found == fate)
 }
 
 // A node has at most one turn in a tick. This misses a turn in which it only took in receipts and
@@ -117,7 +157,7 @@ fn visible_turn_count(events: [(Int, Event)]) -> Int {
   var turns = Set<(Int, Size)>()
   for (tick, event) in events {
     if event is :crashed(district, _, _) | :saved(district, _) { turns.add((tick, district)) }
-    if event is :packet(:sent, _, envelope) { turns.add((tick, envelope.from)) }
+    if event is :packet(:sent, _, _, envelope) { turns.add((tick, envelope.from)) }
   }
 
   turns.size
@@ -140,24 +180,30 @@ fn expect_share(count: Int, total: Int, percent: Int) {
 }
 
 test "the trace and the counts say what really happened to the cluster" (seed: u32) {
-  market = samples.crowded_market(seed)
+  drawn = samples.crowded_market(seed)
+  market = each(drawn, samples.with_changes(drawn, seed))
   var events = List<(Int, Event)>(), copies = Map<Int, Int>()
   var saved = market.districts.map(_ => 0)
   outcome = run(market, Faults { crash: 15, calm_after: 100 }, seed, (tick, event, state) => {
     events.push((tick, event))
     match event {
-      :started(district) => { expect state.is_running(district) }
+      :started(district) => { expect state.is_running(:first, district) }
       :saved(district, count) | :crashed(district, count, _) => {
         saved[district] += count
-        expect state.servers[district].journal.notices.size == saved[district]
-        expect state.is_running(district) == (event is :saved(_, _))
+        expect Round.all.sum(
+          round => state.cluster(round)?.servers[district].journal.notices.size else 0
+        ) == saved[district]
+        expect state.is_running(:first, district) == (event is :saved(_, _))
       }
-      :closed(district) => { expect state.final_offers(district) is not none }
-      :packet(fate, number, envelope) => {
+      :closed(round, district) => {
+        expect state.cluster(round)?.final_offers(district) is not none
+      }
+      :packet(fate, number, round, envelope) => {
+        if fate is :sent { expect number == copies.size }
         copies.get_or_insert(number, 0) += if fate is :sent | :repeated { 1 } else { -1 }
         expect copies[number] >= 0
         if fate is :delivered | :missed {
-          expect state.is_running(envelope.to) == (fate is :delivered)
+          expect state.is_running(round, envelope.to) == (fate is :delivered)
         }
       }
     }
@@ -165,8 +211,8 @@ test "the trace and the counts say what really happened to the cluster" (seed: u
 
   // Each copy of a packet was lost or arrived, just once.
   expect copies.all((_, left) => left == 0)
-  closings = events.filter(pair => pair.1 is :closed(_))
-  expect closings.size == market.districts.size
+  closings = events.filter(pair => pair.1 is :closed(_, _))
+  expect closings.size == market.districts.size * if market.has_second_round { 2 } else { 1 }
   expect closings.last() is some((tick, _)) and outcome.last_closed_at == tick
   expect outcome.counts == Counts {
     sent: fate_count(events, :sent),
@@ -194,7 +240,7 @@ test "a repeat can come after several retries, however slow the network is" {
   faults = Faults { delay: each(5, 200), calm_after: u32.max_value() }
   var repeated_at = Map<Int, Int>(), longest = 0
   for (tick, event) in events_of(samples.chain_market(4), faults, 1) {
-    if event is :packet(fate, number, _) {
+    if event is :packet(fate, number, _, _) {
       if repeated_at.swap_remove(number) is some(start) { longest = max(longest, tick - start) }
       if fate is :repeated { repeated_at[number] = tick }
     }
@@ -222,7 +268,7 @@ test "a crash can come before, during or after a long save" {
 
 // With no choices to make, the deadline has the least time to spare.
 test "the deadline waits for nodes that are still down when the calm begins" {
-  market = market_file.parse("district a\ndistrict b\ndistrict c")
+  market = market_file.parse("district a\ndistrict b\ndistrict c\n{each("", "late gil:")}")
   for seed in 0..100 {
     expect_good_round(market, Faults { crash: 100, calm_after: 2 }, seed)
   }
