@@ -208,3 +208,179 @@ test "a reader that goes away ends the tool with 141" with scenarios {
     expect process.wait_for_exit(1m) == 141
   })
 }
+
+// Both `solve` and `run` have to print these lines.
+fn expect_placements(text: Str, options: Str, lines: Str) {
+  with_tool(() => {
+    scenarios.write_file("market.txt", text)
+    for command in ["solve market.txt", "run market.txt {options}"] {
+      result = run_command(command)
+      expect result.exit_code == 0 and result.stdout == "{lines}\n"
+    }
+  })
+}
+
+test "a freed seat starts a chain of moves across districts" with scenarios {
+  text = """
+    district north
+    school oak 1: ann bo
+    applicant ann: oak
+    withdraw ann
+    district south
+    school elm 1: bo cy
+    applicant bo: oak elm
+    district west
+    school ash 1: cy dee eve
+    applicant cy: elm ash
+    applicant dee: ash
+    applicant eve: ash
+    """
+  lines = """
+    ann: oak -> has withdrawn
+    bo: elm -> oak
+    cy: ash -> elm
+    dee: no seat -> ash
+    eve: no seat
+    """
+  expect_placements(text, "", lines)
+}
+
+test "a late applicant can't displace a first offer, however well they're ranked" with scenarios {
+  text = """
+    district north
+    school oak 1: gil hal ann
+    late gil: oak elm
+    applicant ann: oak elm
+    district south
+    school elm 1: ann gil hal
+    late hal: oak elm
+    """
+  lines = """
+    gil: applied late -> elm
+    ann: oak
+    hal: applied late -> no seat
+    """
+  expect_placements(text, "", lines)
+}
+
+test "lateness alone doesn't put anyone behind those who were waiting" with scenarios {
+  text = """
+    district north
+    withdraw ann
+    school oak 3: ann bo gil cy fay dee hal
+    applicant ann: oak
+    applicant bo: oak
+    applicant cy: oak
+    withdraw bo
+    district south
+    school elm 1: dee hal
+    applicant dee: oak elm
+    applicant fay: oak
+    late gil: oak
+    late hal: oak elm
+    withdraw fay
+    district west
+    """
+  lines = """
+    ann: oak -> has withdrawn
+    bo: oak -> has withdrawn
+    cy: oak
+    dee: elm -> oak
+    fay: no seat -> has withdrawn
+    gil: applied late -> oak
+    hal: applied late -> elm
+    """
+  expect_placements(text, "--seed 7 --loss 60 --repeat 50 --crash 20 --calm-after 3000", lines)
+}
+
+test "two applicants can trade seats once the one who kept them apart has left" with scenarios {
+  text = """
+    district north
+    school oak 1: bo cy ann
+    applicant ann: oak elm
+    district south
+    school elm 1: ann bo
+    applicant bo: elm oak
+    applicant cy: oak
+    withdraw cy
+    """
+  lines = """
+    ann: elm -> oak
+    bo: oak -> elm
+    cy: no seat -> has withdrawn
+    """
+  expect_placements(text, "--seed 3 --delay 40 --repeat 80", lines)
+}
+
+test "late applicants share what's left by the schools' ordinary lists" with scenarios {
+  text = """
+    district north
+    school oak 1: bo gil ann
+    school pine 0: gil
+    applicant bo: oak
+    withdraw bo
+    district south
+    school elm 1: hal ann
+    school ash 2: ann
+    applicant ann: oak elm ash
+    district west
+    late gil: pine ash oak
+    late hal: elm ash
+    """
+  lines = """
+    bo: oak -> has withdrawn
+    ann: elm
+    gil: applied late -> oak
+    hal: applied late -> no seat
+    """
+  expect_placements(text, "--seed 11 --crash 30", lines)
+}
+
+test "a bad withdrawal is refused, with its line's number" with scenarios {
+  (text, problem) = each(
+    (
+      "district north\nschool oak 1: ann\napplicant ann: oak\ndistrict south\nwithdraw ann\n",
+      "5: ann belongs to another district",
+    ),
+    (
+      "district north\nschool oak 1: gil\nlate gil: oak\nwithdraw gil\n",
+      "4: gil applies late, and so can't withdraw",
+    ),
+    (
+      "district north\nschool oak 1: ann\nwithdraw ann\napplicant ann: oak\nwithdraw ann\n",
+      "5: ann has already withdrawn, on line 3",
+    ),
+  )
+
+  with_tool(() => {
+    scenarios.write_file("market.txt", text)
+    for command in ["run market.txt", "solve market.txt", "sweep market.txt --runs 3"] {
+      expect run_command(command)
+        == CommandResult { exit_code: 2, stderr: "matcher: market.txt:{problem}\n" }
+    }
+  })
+}
+
+test "a trace follows each district through both rounds, and the summary waits for the second"
+    with scenarios {
+  with_tool(() => {
+    result = run_command("run second_round --trace --crash 20")
+    expect result.stdout.ends_with(second_round_placements)
+    lines = result.stdout.lines()
+    for district in ["north", "south", "west"] {
+      closings = lines.filter(line => line.contains(" {district} makes "))
+      expect closings.map(line => copy line[6..])
+        == ["{district} makes its offers final", "{district} makes its second offers final"]
+    }
+
+    for line in lines.filter(line => line.contains(" > ")) {
+      expect line.contains(": [round 1] ") != line.contains(": [round 2] ")
+      expect not (line.contains("[round 1]") and line.contains("gil"))
+      expect not (line.contains("[round 2]") and line.contains("ann"))
+    }
+
+    last = lines.last_where(line => line.contains("offers final")) else panic("there are six")
+    expect result.stderr.starts_with("seed 1: final by tick {last[..5].trim()}, and the same as ")
+    expect run_command("sweep second_round --crash 20 --runs 1").stdout == result.stderr
+  })
+}

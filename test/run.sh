@@ -9,6 +9,10 @@ diff expected solved
 "$PROGRAM" run "$valley" --seed 7 --loss 50 --crash 20 > simulated
 diff expected simulated
 
+# A seed that someone wrote down still replays. These traces are from before there was a second round.
+for seed in 1 2 3; do "$PROGRAM" run "$valley" --seed "$seed" --crash 20 --trace; done > traces
+test "$(cksum < traces)" = '898039756 183746'
+
 code=0
 "$PROGRAM" solve missing 2> err || code=$?
 test "$code" = 2
