@@ -14,11 +14,12 @@ import ./history {
   due_names_members, holds, is_due, is_lawful, is_within, saved_is_due, stays_due, stays_lawful,
 }
 import ./ledger { count_overflowed }
-import ./market { ApplicantId, District, Market, Placement, SchoolId }
+import ./market { ApplicantId, District, Market, Placement, SchoolId, are_rosters_in }
 import ./node { Envelope, Journal, Node, add_up_to_zero, is_backed_by }
 import ./notice { Notice, application, rejection }
 import ./outcome {
-  current_choice, is_settled, nothing_is_pending, settled_is_complete, settled_is_optimal,
+  current_choice, current_placement, holds_only_current_choice, is_settled, nothing_is_pending,
+  settled_is_complete, settled_is_optimal,
 }
 import ./progress { choice_count, saving_all_uses_one_up, unused_count }
 import ./stability { has_applicant, has_school, is_applicant_optimal, seats_of }
@@ -167,7 +168,17 @@ pub fn Cluster.final_offers(self, district: Size) -> List<SchoolId?>? {
 // round.
 pub fn Cluster.final_rosters(self, district: Size) -> List<List<ApplicantId>>? {
   require district < @servers.size
+  claim never panics
+  claim (result is not none) == (@is_running(district) and @servers[district].journal.is_closed)
 
+  // So a school needs no message to learn who holds its final offers.
+  claim if result is some(rosters) {
+    is_settled(@market, @history)
+      and rosters.size == @market.districts[district].schools.size
+      and are_rosters_in(rosters, district, current_placement(@market, @history))
+  }
+
+  proof if @servers[district].journal.is_closed { closed_rosters_are_current(self, district) }
   (try @servers[district].node).final_rosters()
 }
 
@@ -175,6 +186,7 @@ pub fn Cluster.final_rosters(self, district: Size) -> List<List<ApplicantId>>? {
 pub fn Cluster.placement(self) -> Placement? {
   claim never panics
   claim if result is some(placement) { is_applicant_optimal(@market, placement) }
+  claim if result is some(placement) { placement == current_placement(@market, @history) }
   claim (result is not none)
     == every district in 0..@servers.size { @final_offers(district) is not none }
   claim if result is some(placement) {

@@ -136,6 +136,42 @@ proof fn closed_node_is_current(cluster: Cluster, district: Size) {
   }
 }
 
+proof fn closed_rosters_are_current(cluster: Cluster, district: Size) {
+  require district < cluster.servers.size, cluster.servers[district].journal.is_closed
+
+  spec market = cluster.market
+  spec history = cluster.history
+  claim is_settled(market, history)
+  claim if cluster.servers[district].node is some(node) {
+    every number, intake in node.ledger.intakes {
+      every applicant: ApplicantId {
+        (intake.applied.has(applicant) and intake.has_room_for(applicant))
+          == (current_choice(market, history, applicant) == SchoolId { district, number })
+      }
+    }
+  }
+
+  over_is_settled(market, history)
+  if cluster.servers[district].node is some(node) {
+    prove every notice in node.unsaved { history.has(notice) } by {
+      nothing_is_pending(market, history, notice)
+    }
+
+    prove every number, intake in node.ledger.intakes {
+      every applicant: ApplicantId {
+        (intake.applied.has(applicant) and intake.has_room_for(applicant))
+          == (current_choice(market, history, applicant) == SchoolId { district, number })
+      }
+    } by {
+      school = SchoolId { district, number }
+      holders_agree(market, history, node.ledger, school)
+      if holds(market, history, applicant, school) {
+        holds_only_current_choice(market, history, applicant, school)
+      }
+    }
+  }
+}
+
 proof fn pupils_are_current(cluster: Cluster, school: SchoolId) {
   spec market = cluster.market
   spec history = cluster.history

@@ -40,6 +40,9 @@ pub data District { name: Name, applicants: List<Applicant>, schools: List<Schoo
 
 pub type Market { pub readonly districts: List<District>, pub readonly has_second_round: Bool }
   claim every district in @districts { district.ranks_only_members_of(@districts) }
+  claim @has_second_round == any district in @districts {
+    any applicant in district.applicants { applicant.attendance is :late | :withdraws }
+  }
 
 // Everyone on this district's lists exists, so every notice has a node to go to.
 pub spec fn District.ranks_only_members_of(self, districts: [District]) -> Bool {
@@ -58,9 +61,6 @@ pub spec fn District.ranks_only_members_of(self, districts: [District]) -> Bool 
 pub fn Market.new(take districts: List<District>) -> Market {
   proved require every district in districts { district.ranks_only_members_of(districts) }
   claim result.districts == old districts
-  claim result.has_second_round == any district in result.districts {
-    any applicant in district.applicants { applicant.attendance is :late | :withdraws }
-  }
 
   has_second_round =
     districts.any(district => district.applicants.any(applicant => applicant.attendance != :stays))

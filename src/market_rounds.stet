@@ -3,12 +3,23 @@
 part of market
 
 pub fn District.in_first_round(self) -> District {
+  claim never panics
+  claim result == first_district(self)
+
   District { ..self, applicants: @applicants.map(applicant => applicant.unless(:late)) }
 }
 
 // `rosters` has those who hold each school's first offer.
 pub fn District.in_second_round(self, rosters: [List<ApplicantId>]) -> District {
   proved require rosters.size == @schools.size
+  claim never panics
+  claim every district: Size {
+    every first: Placement {
+      if are_rosters_in(rosters, district, first) {
+        result == second_district(self, district, first)
+      }
+    }
+  }
 
   District {
     name: @name,
@@ -22,6 +33,12 @@ fn Applicant.unless(self, absent: Attendance) -> Applicant {
 }
 
 fn School.favoring(self, roster: [ApplicantId]) -> School {
+  claim every id: SchoolId {
+    every first: Placement {
+      if is_roster_in(roster, id, first) { result == second_school(self, id, first) }
+    }
+  }
+
   holders = Set.of(roster)
   order =
     @ranking.order.filter(id => holders.has(id)) + @ranking.order.filter(id => not holders.has(id))
@@ -32,12 +49,12 @@ fn School.favoring(self, roster: [ApplicantId]) -> School {
 
 // The late applicants apply nowhere.
 pub spec fn first_market(market: Market) -> Market {
-  districts = market.districts.map(members => District {
-    ..members,
-    applicants: without_lists(members.applicants, :late),
-  })
-
+  districts = market.districts.map(members => first_district(members))
   Market { districts, has_second_round: market.has_second_round }
+}
+
+spec fn first_district(members: District) -> District {
+  District { ..members, applicants: without_lists(members.applicants, :late) }
 }
 
 // Those who withdraw apply nowhere, and the schools' rankings depend on the `first` placement.
@@ -68,4 +85,20 @@ spec fn without_lists(applicants: [Applicant], absent: Attendance) -> [Applicant
     ..applicant,
     choices: if applicant.attendance == absent { Ranking { order: [] } } else { applicant.choices },
   })
+}
+
+pub spec fn are_rosters_in(
+  rosters: [List<ApplicantId>],
+  district: Size,
+  placement: Placement,
+) -> Bool {
+  every number, roster in rosters {
+    is_roster_in(roster, SchoolId { district, number }, placement)
+  }
+}
+
+spec fn is_roster_in(roster: [ApplicantId], school: SchoolId, placement: Placement) -> Bool {
+  every applicant: ApplicantId {
+    roster.has(applicant) == (seat_of(placement, applicant) == school)
+  }
 }

@@ -19,6 +19,10 @@ pub spec fn current_choice(market: Market, history: [Notice], applicant: Applica
 }
 
 pub spec fn current_placement(market: Market, history: [Notice]) -> Placement {
+  claim every applicant: ApplicantId {
+    seat_of(result, applicant) == current_choice(market, history, applicant)
+  }
+
   range_list(0, market.districts.size).map(district => {
     range_list(0, market.districts[district].applicants.size)
       .map(number => current_choice(market, history, ApplicantId { district, number }))
@@ -76,6 +80,8 @@ pub proof fn settled_is_complete(market: Market, history: [Notice], later: [Noti
   claim every applicant: ApplicantId {
     current_choice(market, later, applicant) == current_choice(market, history, applicant)
   }
+
+  claim is_settled(market, later)
 
   prove every end in 0..=later.size { is_within(later[..end], history) } by {
     if end > 0 {

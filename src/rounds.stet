@@ -3,7 +3,9 @@
 // crash and restart together. The first goes on answering, since other districts may still need it.
 import ./cluster { Cluster }
 import ./market { Market, Placements, first_market, second_market }
-import ./outcome { current_placement }
+import ./ledger { count_overflowed }
+import ./outcome { current_placement, is_settled, settled_is_complete }
+import ./stability { is_applicant_optimal }
 
 pub table Round | number: Int {
   first         | 1
@@ -18,9 +20,53 @@ pub type Rounds {
   pub readonly first: Cluster,
   pub readonly second: Cluster? = none,  // none until some district starts it
 }
+  // So all that's proved of a cluster holds of each round, with the lists that the round should
+  // have.
+  claim @first.market == first_market(@market)
+  claim if @second is some(second) { follows(@market, @first, second) }
+
+  // A machine is in the second round just when it's running and its own first offers are final.
+  claim every district in 0..@market.districts.size {
+    runs_node(@second, district)
+      == (@market.has_second_round and has_final_offers(@first, district))
+  }
+
+  claim every method { @market == old @market and is_later(old @first, @first) }
+  claim every method {
+    if (old @second) is some(before) { @second is some(now) and is_later(before, now) }
+  }
+
+spec fn follows(market: Market, first: Cluster, second: Cluster) -> Bool {
+  market.has_second_round
+    and is_settled(first.market, first.history)
+    and second.market == second_market(market, current_placement(first.market, first.history))
+}
+
+spec fn runs_node(cluster: Cluster?, district: Size) -> Bool {
+  cluster is some(started)
+    and started.servers.get(district) is some(server)
+    and server.node is not none
+}
+
+spec fn has_final_offers(cluster: Cluster, district: Size) -> Bool {
+  cluster.servers.get(district) is some(server)
+    and server.node is not none
+    and server.journal.is_closed
+}
+
+// Nothing that was saved is lost, and no district has reopened the round.
+spec fn is_later(before: Cluster, now: Cluster) -> Bool {
+  now.market == before.market
+    and before.history.is_prefix_of(now.history)
+    and every district, server in before.servers {
+      not server.journal.is_closed or now.servers[district].journal.is_closed
+    }
+}
 
 // No node is running yet.
 pub fn Rounds.new(take market: Market) -> Rounds {
+  claim result.market == old market
+
   first = Cluster(proof_only(first_market(market)), market.districts.size)
   Rounds { market, first }
 }
@@ -41,6 +87,10 @@ pub fn Rounds.is_closed(self, round: Round, district: Size) -> Bool {
   @cluster(round) is some(cluster) and cluster.servers[district].journal.is_closed
 }
 
+pub fn Rounds.has_packet(self, packet: PacketId) -> Bool {
+  @cluster(packet.round) is some(cluster) and cluster.packets.has(packet.number)
+}
+
 pub fn Rounds.sent_count(self, round: Round) -> Int { @cluster(round)?.sent_count else 0 }
 
 pub fn Rounds.last_round(self) -> Round {
@@ -50,6 +100,14 @@ pub fn Rounds.last_round(self) -> Round {
 // Starts a district's machine, from its own part of the market and its own journals.
 pub fn Rounds.start(edit self, district: Size) {
   require district < @market.districts.size
+  claim never panics except [count_overflowed]
+  claim terminates
+
+  // So restarting the machines that are down always leaves them all running.
+  claim @is_running(:first, district)
+  claim every other in 0..@market.districts.size {
+    if (old self).is_running(:first, other) { @is_running(:first, other) }
+  }
 
   members = @market.districts[district]
   if @market.has_second_round {
@@ -64,13 +122,22 @@ pub fn Rounds.start(edit self, district: Size) {
 // the disk. They're all from one round, since nothing is news to a node that has closed its round.
 pub fn Rounds.crash(edit self, district: Size, written: Size) {
   require district < @market.districts.size
+  claim never panics
+  claim terminates
+  claim not @is_running(:first, district) and not @is_running(:second, district)
 
   @first.crash(district, written)
+  proof if @second is not none { placement_is_fixed(old @first, @first) }
   if edit @second is some(second) { second.crash(district, written) }
 }
 
 // A district that hasn't started the packet's round misses it, just as if it were down.
 pub fn Rounds.deliver(edit self, packet: PacketId) {
+  proved require @has_packet(packet)
+  claim never panics except [count_overflowed]
+  claim terminates
+  claim if packet.round is :second { identical(@first, old @first) }
+
   match packet.round {
     :first => @first.deliver(packet.number)
     :second => if edit @second is some(second) { second.deliver(packet.number) }
@@ -86,6 +153,8 @@ pub fn Rounds.discard(edit self, packet: PacketId) {
 
 pub fn Rounds.retry(edit self, district: Size) {
   require district < @market.districts.size
+  claim never panics
+  claim terminates
 
   @first.retry(district)
   if edit @second is some(second) { second.retry(district) }
@@ -95,9 +164,12 @@ pub fn Rounds.retry(edit self, district: Size) {
 // starts the second round.
 pub fn Rounds.commit(edit self, district: Size) {
   require district < @market.districts.size
+  claim never panics except [count_overflowed]
+  claim terminates
 
   was_closed = @is_closed(:first, district)
   @first.commit(district)
+  proof if @second is not none { placement_is_fixed(old @first, @first) }
   if edit @second is some(second) { second.commit(district) }
   if @market.has_second_round and not was_closed {
     start_second_round(@market, @first, edit @second, district)
@@ -106,6 +178,21 @@ pub fn Rounds.commit(edit self, district: Size) {
 
 // The result, once every district has final offers in every round.
 pub fn Rounds.placements(self) -> Placements? {
+  claim never panics
+  claim (result is not none)
+    == (@first.placement() is not none
+      and (not @market.has_second_round
+        or (@second is some(second) and second.placement() is not none)))
+  claim if result is some(Placements { first, second }) {
+    first == @first.placement()
+      and is_applicant_optimal(first_market(@market), first)
+      and (second is not none) == @market.has_second_round
+  }
+
+  claim if result is some(Placements { first, second: some(second) }) {
+    is_applicant_optimal(second_market(@market, first), second)
+  }
+
   first = try @first.placement()
   if not @market.has_second_round { return Placements { first, second: none } }
   Placements { first, second: try (try @second).placement() }
@@ -114,6 +201,18 @@ pub fn Rounds.placements(self) -> Placements? {
 // Does nothing unless the district is running and its first offers are final. The new rankings
 // aren't saved, since a restarted node has the same rosters.
 fn start_second_round(market: Market, first: Cluster, edit second: Cluster?, district: Size) {
+  proved require district < market.districts.size, market.has_second_round
+  proved require first.market == first_market(market)
+  proved require if second is some(cluster) { follows(market, first, cluster) }
+  claim never panics except [count_overflowed]
+  claim if second is some(cluster) { follows(market, first, cluster) }
+  claim if (old second) is some(before) { second is some(now) and is_later(before, now) }
+  claim has_final_offers(first, district) or identical(second, old second)
+  claim every other: Size {
+    runs_node(second, other)
+      == (runs_node(old second, other) or (other == district and has_final_offers(first, district)))
+  }
+
   rosters = first.final_rosters(district) else return
   if second is none {
     second = Cluster(
@@ -125,4 +224,13 @@ fn start_second_round(market: Market, first: Cluster, edit second: Cluster?, dis
   if edit second is some(cluster) {
     cluster.start(district, market.districts[district].in_second_round(rosters))
   }
+}
+
+proof fn placement_is_fixed(before: Cluster, now: Cluster) {
+  require is_later(before, now), is_settled(before.market, before.history)
+  claim is_settled(now.market, now.history)
+  claim current_placement(now.market, now.history)
+    == current_placement(before.market, before.history)
+
+  settled_is_complete(before.market, before.history, now.history)
 }
