@@ -59,6 +59,13 @@ spec fn first_district(members: District) -> District {
 
 // Those who withdraw apply nowhere, and the schools' rankings depend on the `first` placement.
 pub spec fn second_market(market: Market, first: Placement) -> Market {
+  opaque
+
+  claim result.districts.size == market.districts.size
+  claim every district, members in market.districts {
+    result.districts[district] == second_district(members, district, first)
+  }
+
   districts = range_list(0, market.districts.size)
     .map(district => second_district(market.districts[district], district, first))
   Market { districts, has_second_round: market.has_second_round }

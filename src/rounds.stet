@@ -1,11 +1,14 @@
 // Both rounds on the same machines. A district's machine runs a node for the first round, and one
 // for the second as soon as its own first offers are final. Each has its own journal, and they
 // crash and restart together. The first goes on answering, since other districts may still need it.
-import ./cluster { Cluster }
-import ./market { Market, Placements, first_market, second_market }
+part rounds_guarantees
+
+import ./cluster { Cluster, final_offers_never_change }
+import ./fallback { first_offer_is_a_floor }
+import ./market { ApplicantId, Market, Placements, first_market, second_market }
 import ./ledger { count_overflowed }
-import ./outcome { current_placement, is_settled, settled_is_complete }
-import ./stability { is_applicant_optimal }
+import ./outcome { current_placement, is_settled, settled_is_complete, settled_is_optimal }
+import ./stability { has_applicant, is_applicant_optimal, prefers }
 
 pub table Round | number: Int {
   first         | 1
@@ -190,7 +193,7 @@ pub fn Rounds.placements(self) -> Placements? {
   }
 
   claim if result is some(Placements { first, second: some(second) }) {
-    is_applicant_optimal(second_market(@market, first), second)
+    second == @second?.placement() and is_applicant_optimal(second_market(@market, first), second)
   }
 
   first = try @first.placement()
