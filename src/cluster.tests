@@ -1,5 +1,4 @@
 import random
-import ./market_file
 import ./one_machine
 import ./samples
 
@@ -113,50 +112,4 @@ test "the rules hold in any order of events while a large round is closing" {
   }
 
   expect partly_closed_count >= 5
-}
-
-// All that a lap needs, shuffled together with some steps that it doesn't.
-fn Cluster.random_lap(self, edit rng: random.Rng) -> List<CalmStep> {
-  var steps = @packets.map((packet, _) => CalmStep.arrive(packet))
-  for district in 0..@servers.size {
-    steps.extend([:retry(district), :commit(district)])
-    steps.extend([:commit(rng.below(@servers.size)), :arrive(@sent_count + rng.below(20))])
-  }
-
-  rng.shuffle(edit steps)
-  steps
-}
-
-// The claim on `run_laps` would say nothing if no steps counted as a lap.
-test "laps can be found after any failures, and they end the round" (seed: u32, steps: u8) {
-  market = samples.random_market(seed, 5, 3)
-  var cluster = cluster_for(market), rng = random.new(seed)
-  best = one_machine.solve(market).first
-  for _ in 0..steps { cluster.take_random_step(edit rng, market, best) }
-  for district in 0..cluster.servers.size {
-    if not cluster.is_running(district) { cluster.start(district, market.districts[district]) }
-  }
-
-  // Five applicants have at most 15 choices.
-  var rehearsal = copy cluster, laps = List<List<CalmStep>>()
-  for _ in 0..10 * 15 + 10 {
-    lap = rehearsal.random_lap(edit rng)
-    for step in lap { rehearsal.take_step(step) }
-    laps.push(lap)
-  }
-
-  expect cluster.run_laps(laps) == laps.size
-  expect cluster.placement() == best
-}
-
-test "steps that leave out a retry, a commit or a packet aren't a lap" {
-  market = market_file.parse("district n\nschool oak 1: ann\napplicant ann: oak")
-  var cluster = cluster_for(market)
-  cluster.start(0, market.districts[0])
-  expect cluster.run_laps([[:retry(0), :commit(0)]]) == 1
-
-  var lap: List<CalmStep> = [:arrive(0), :commit(0), :retry(0)]
-  expect cluster.is_lap(lap)
-  lap.remove(each(0..3))
-  expect cluster.run_laps([lap]) == 0
 }

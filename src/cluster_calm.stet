@@ -2,61 +2,57 @@
 // achieves. The program doesn't call this code. It's here for the proof that a round ends.
 part of cluster
 
-pub type CalmStep = retry(district: Size) | commit(district: Size) | arrive(packet: Int)
+// A step that's `elsewhere` only concerns the other round.
+pub type CalmStep = retry(district: Size) | commit(district: Size) | arrive(packet: Int) | elsewhere
 
-// A step does nothing if there's no such district, or no such packet on the network.
-pub fn Cluster.take_step(edit self, step: CalmStep) {
-  proved require all_are_running(self)
-  claim never panics except [count_overflowed]
-  claim loses_nothing(old self, self, step) and has_its_effect(old self, self, step)
-
-  match step {
-    :retry(district) => if district < @servers.size { @retry_calmly(district) }
-    :commit(district) => if district < @servers.size { @commit_calmly(district) }
-    :arrive(packet) => if @packets.has(packet) { @arrive_calmly(packet) }
-  }
+pub spec fn is_calm_step(before: Cluster, after: Cluster, step: CalmStep) -> Bool {
+  loses_nothing(before, after, step) and has_its_effect(before, after, step)
 }
 
-fn Cluster.retry_calmly(edit self, district: Size) {
+pub fn Cluster.after_retry(self, district: Size) -> Cluster {
   proved require all_are_running(self), district < @servers.size
-  claim loses_nothing(old self, self, :retry(district))
-  claim has_asked_again(old self, self, district)
+  claim is_calm_step(self, result, :retry(district))
 
-  @retry(district)
+  var next = self
+  next.retry(district)
   prove every notice: Notice {
     if notice.sender() == district
         and is_due(@market, @history, notice)
         and not @history.has(notice) {
-      is_in_outbox(self, envelope_for(notice))
+      is_in_outbox(next, envelope_for(notice))
     }
   } by {
-    what_is_due_is_repeated(self, notice)
+    what_is_due_is_repeated(next, notice)
   }
+
+  next
 }
 
-fn Cluster.commit_calmly(edit self, district: Size) {
+pub fn Cluster.after_commit(self, district: Size) -> Cluster {
   proved require all_are_running(self), district < @servers.size
-  claim loses_nothing(old self, self, :commit(district))
-  claim has_saved_and_sent(old self, self, district)
+  claim is_calm_step(self, result, :commit(district))
 
-  @commit(district)
-  proof total_never_rises(@market, old @history, @history, @servers.size)
-  prove every other in 0..@servers.size { balance_at(self, other) == balance_at(old self, other) }
-  proof if may_close_now(old self, district) { last_balances_add_up_to_zero(self, district) }
+  var next = self
+  next.commit(district)
+  proof total_never_rises(@market, @history, next.history, @servers.size)
+  prove every other in 0..@servers.size { balance_at(next, other) == balance_at(self, other) }
+  proof if may_close_now(self, district) { last_balances_add_up_to_zero(next, district) }
+  next
 }
 
-fn Cluster.arrive_calmly(edit self, packet: Int) {
+pub fn Cluster.after_arrival(self, packet: Int) -> Cluster {
   proved require all_are_running(self), @packets.has(packet)
-  claim loses_nothing(old self, self, :arrive(packet))
-  claim has_acted_on(self, (old @packets)[packet])
+  claim is_calm_step(self, result, :arrive(packet))
 
   proof if is_over(@market, @history) and @packets[packet].message is :notice(notice) {
     over_is_settled(@market, @history)
     nothing_is_pending(@market, @history, notice)
   }
 
-  @deliver(packet)
-  @discard(packet)
+  var next = self
+  next.deliver(packet)
+  next.discard(packet)
+  next
 }
 
 pub spec fn all_are_running(cluster: Cluster) -> Bool {
@@ -105,6 +101,7 @@ spec fn has_its_effect(before: Cluster, after: Cluster, step: CalmStep) -> Bool 
     } else {
       true
     }
+    :elsewhere => true
   }
 }
 

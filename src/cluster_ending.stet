@@ -1,65 +1,50 @@
-// Once failures subside, the round ends, in whatever order things then happen. The program doesn't
-// call this code. It's here to state that rule.
+// What a lap does for one round. src/rounds_ending.stet uses this to show that each round ends.
 part of cluster
 
-// Steps in any order, and with any others among them, in which every node retries and commits, and
-// every packet that's on the network at the start arrives. A calm run in which no node or packet
-// waits forever can be cut into such laps.
-pub fn Cluster.is_lap(self, steps: [CalmStep]) -> Bool {
-  (every district in 0..@servers.size { gives_turn(steps, district) })
-    and every packet, _ in @packets { steps.has(:arrive(packet)) }
+// Every node retries and commits, and every packet that's on the network arrives.
+pub spec fn is_lap_of(cluster: Cluster, steps: [CalmStep]) -> Bool {
+  (every district in 0..cluster.servers.size { gives_turn(steps, district) })
+    and every packet, _ in cluster.packets { steps.has(:arrive(packet)) }
 }
 
-fn gives_turn(steps: [CalmStep], district: Size) -> Bool {
+spec fn gives_turn(steps: [CalmStep], district: Size) -> Bool {
   steps.has(:retry(district)) and steps.has(:commit(district))
 }
 
-// Runs the laps until one leaves something out, and returns how many it ran. The cluster can be in
-// any state that failures have left it in, as long as its nodes have restarted.
-pub fn Cluster.run_laps(edit self, laps: [List<CalmStep>]) -> Size {
-  proved require all_are_running(self)
-  claim never panics except [count_overflowed]
-  claim terminates
-  claim result == laps.size or (result < laps.size and not @is_lap(laps[result]))
-  claim if result >= 10 * choice_count(@market) + 10 { @placement() is not none }
-
-  // Every five laps finish the errands that were under way before them, which is one stage.
-  spec var mark = self
-  for at, lap in laps {
-    invariant all_are_running(self) and all_are_running(mark) and has_advanced(mark, self, at % 5)
-    invariant stages_left(mark) <= max(0, 2 * choice_count(@market) + 2 - at / 5)
-
-    if not @is_lap(lap) { return at }
-    @run_lap(lap)
-    proof if at % 5 == 4 { five_laps_finish_a_stage(mark, self) }
-    spec mark = if at % 5 == 4 { self } else { mark }
+// A lap began at `start`, and `rest` is what's left of it.
+pub spec fn is_in_lap(start: Cluster, now: Cluster, rest: [CalmStep]) -> Bool {
+  all_are_running(now) and has_advanced(start, now, 0) and every errand: Errand {
+    if is_under_way(start, errand) { is_on_course(start, now, errand, rest) }
   }
-
-  laps.size
 }
 
-fn Cluster.run_lap(edit self, steps: [CalmStep]) {
-  proved require all_are_running(self), @is_lap(steps)
-  claim all_are_running(self) and has_advanced(old self, self, 1)
+pub proof fn lap_begins(cluster: Cluster, steps: [CalmStep]) {
+  require all_are_running(cluster), is_lap_of(cluster, steps)
+  claim is_in_lap(cluster, cluster, steps)
 
   prove every errand: Errand {
-    if is_under_way(self, errand) { is_on_course(self, self, errand, steps) }
+    if is_under_way(cluster, errand) { is_on_course(cluster, cluster, errand, steps) }
   } by {
-    a_lap_serves_every_errand(self, errand, steps)
+    a_lap_serves_every_errand(cluster, errand, steps)
   }
+}
 
-  for at, step in steps {
-    invariant all_are_running(self) and has_advanced(old self, self, 0)
-    invariant every errand: Errand {
-      if is_under_way(old self, errand) { is_on_course(old self, self, errand, steps[at..]) }
-    }
+pub proof fn lap_goes_on(start: Cluster, before: Cluster, after: Cluster, rest: [CalmStep]) {
+  require rest.size > 0, is_in_lap(start, before, rest), is_calm_step(before, after, rest[0])
+  claim is_in_lap(start, after, rest[1..])
 
-    spec before = self
-    @take_step(step)
-    prove every errand: Errand {
-      if is_under_way(old self, errand) { is_on_course(old self, self, errand, steps[at + 1..]) }
-    } by {
-      stays_on_course(old self, before, self, errand, steps[at..])
-    }
+  prove every errand: Errand {
+    if is_under_way(start, errand) { is_on_course(start, after, errand, rest[1..]) }
+  } by {
+    stays_on_course(start, before, after, errand, rest)
+  }
+}
+
+pub proof fn no_stage_left_is_the_end(start: Cluster, now: Cluster) {
+  require stages_left(start) == 0, has_advanced(start, now, 0), all_are_running(now)
+  claim now.placement() is not none
+
+  prove every district in 0..now.servers.size { now.final_offers(district) is not none } by {
+    prove is_under_way(start, :close(district))
   }
 }

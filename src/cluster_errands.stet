@@ -58,11 +58,12 @@ spec fn moves(cluster: Cluster, envelope: Envelope, step: CalmStep) -> Bool {
     :arrive(packet) => cluster.packets.get(packet) == envelope
     :commit(district) => district == envelope.from and distance(cluster, envelope) == 2
     :retry(district) => district == envelope.from and distance(cluster, envelope) == 3
+    :elsewhere => false
   }
 }
 
 // Each errand that was under way is done, or this many hops further.
-spec fn has_advanced(start: Cluster, now: Cluster, hops: Int) -> Bool {
+pub spec fn has_advanced(start: Cluster, now: Cluster, hops: Int) -> Bool {
   now.market == start.market and is_within(start.history, now.history) and every errand: Errand {
     if is_under_way(start, errand) {
       is_under_way(now, errand)
@@ -80,7 +81,7 @@ spec fn is_on_course(start: Cluster, now: Cluster, errand: Errand, rest: [CalmSt
 }
 
 // The stages are each new notice, then hearing the last balances, and then closing.
-spec fn stages_left(cluster: Cluster) -> Int {
+pub spec fn stages_left(cluster: Cluster) -> Int {
   claim 0 <= result <= 2 * choice_count(cluster.market) + 2
 
   count = cluster.servers.size
@@ -92,7 +93,7 @@ spec fn stages_left(cluster: Cluster) -> Int {
 
 proof fn a_lap_serves_every_errand(cluster: Cluster, errand: Errand, steps: [CalmStep]) {
   require is_under_way(cluster, errand)
-  require cluster.is_lap(steps)
+  require is_lap_of(cluster, steps)
   claim is_on_course(cluster, cluster, errand, steps)
 
   match errand {
@@ -163,7 +164,7 @@ proof fn is_not_set_back(before: Cluster, after: Cluster, step: CalmStep, envelo
     or (step is :arrive(packet) and before.packets.get(packet) == envelope)
 }
 
-proof fn five_laps_finish_a_stage(start: Cluster, now: Cluster) {
+pub proof fn five_laps_finish_a_stage(start: Cluster, now: Cluster) {
   require has_advanced(start, now, 5)
   claim stages_left(now) <= max(0, stages_left(start) - 1)
 

@@ -11,6 +11,20 @@ pub spec fn choice_count(market: Market) -> Int {
   all_applicants(market, market.districts.size).sum(applicant => choices_of(market, applicant).size)
 }
 
+pub proof fn shorter_lists_have_fewer_choices(market: Market, round: Market) {
+  require round.districts.size == market.districts.size
+  require every district, members in market.districts {
+    round.districts[district].applicants.size == members.applicants.size
+  }
+
+  require every id: ApplicantId { choices_of(round, id).size <= choices_of(market, id).size }
+  claim choice_count(round) <= choice_count(market)
+
+  prove every count in 0..=market.districts.size {
+    all_applicants(round, count) == all_applicants(market, count)
+  }
+}
+
 // How many more notices could ever be saved. Each choice leads to at most two.
 pub spec fn unused_count(market: Market, history: [Notice]) -> Int {
   claim 0 <= result <= 2 * choice_count(market)

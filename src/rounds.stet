@@ -1,13 +1,18 @@
 // Both rounds on the same machines. A district's machine runs a node for the first round, and one
 // for the second as soon as its own first offers are final. Each has its own journal, and they
 // crash and restart together. The first goes on answering, since other districts may still need it.
-part rounds_guarantees
+part rounds_guarantees, rounds_ending
 
-import ./cluster { Cluster, final_offers_never_change }
+import ./cluster {
+  CalmStep, Cluster, all_are_running, final_offers_never_change, five_laps_finish_a_stage,
+  has_advanced, is_calm_step, is_in_lap, is_lap_of, lap_begins, lap_goes_on,
+  no_stage_left_is_the_end, stages_left,
+}
 import ./fallback { first_offer_is_a_floor }
 import ./market { ApplicantId, Market, Placements, first_market, second_market }
 import ./ledger { count_overflowed }
 import ./outcome { current_placement, is_settled, settled_is_complete, settled_is_optimal }
+import ./progress { choice_count, shorter_lists_have_fewer_choices }
 import ./stability { has_applicant, is_applicant_optimal, prefers }
 
 pub table Round | number: Int {

@@ -115,3 +115,68 @@ test "a market with neither line never starts a second round" (seed: u32) {
   for _ in 0..3 { rounds.run_calm_period(:first) }
   expect rounds.second is none and rounds.placements() == one_machine.solve(rounds.market)
 }
+
+// All that a lap needs, shuffled together with some steps that it doesn't.
+fn Rounds.random_lap(self, edit rng: random.Rng) -> List<Step> {
+  var steps = List<Step>()
+  for round in Round.all {
+    cluster = @cluster(round) else continue
+    for number, _ in cluster.packets { steps.push(:arrive(PacketId { round, number })) }
+  }
+
+  for district in 0..@market.districts.size {
+    round = Round.all[rng.below(2)]
+    unsent = PacketId { round, number: @sent_count(round) + rng.below(20) }
+    steps.extend([:retry(district), :commit(district)])
+    steps.extend([:commit(rng.below(@market.districts.size)), :arrive(unsent)])
+  }
+
+  rng.shuffle(edit steps)
+  steps
+}
+
+// The claim on `run_laps` would say nothing if no steps counted as a lap.
+test "laps can be found after any failures, and they end each round" (seed: u32, steps: u8) {
+  drawn = samples.random_market(seed, 5, 3)
+  var rounds = Rounds(each(drawn, samples.with_changes(drawn, seed))), rng = random.new(seed)
+  best = one_machine.solve(rounds.market)
+  for _ in 0..steps { rounds.take_random_step(edit rng, best) }
+  for district in 0..drawn.districts.size {
+    if not rounds.is_running(:first, district) { rounds.start(district) }
+  }
+
+  for _ in 0..rounds.last_round().number {
+    // Five applicants have at most 15 choices.
+    var rehearsal = copy rounds, laps = List<List<Step>>()
+    for _ in 0..10 * 15 + 10 {
+      lap = rehearsal.random_lap(edit rng)
+      for step in lap { rehearsal.take_step(step) }
+      laps.push(lap)
+    }
+
+    expect rounds.run_laps(laps) == laps.size
+    expect rounds.first.placement() == best.first
+  }
+
+  expect rounds.placements() == best
+}
+
+test "steps that leave out a retry, a commit or a packet aren't a lap" {
+  round = each(Round.all)
+  var rounds =
+    Rounds(market_file.parse("district n\nschool oak 1: ann\napplicant ann: oak\nlate gil:"))
+  rounds.start(0)
+  if round is :second {
+    rounds.run_calm_period(:first)
+    for number in 0..rounds.sent_count(:first) {
+      rounds.discard(PacketId { round: :first, number })
+    }
+  }
+
+  expect rounds.run_laps([[:retry(0), :commit(0)]]) == 1
+
+  var lap: List<Step> = [:arrive(PacketId { round, number: 0 }), :commit(0), :retry(0)]
+  expect rounds.is_lap(lap)
+  lap.remove(each(0..3))
+  expect rounds.run_laps([lap]) == 0
+}
