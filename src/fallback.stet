@@ -29,7 +29,6 @@ pub proof fn first_offer_is_a_floor(
   )
 
   second = second_market(market, first)
-  prove choices_of(second, applicant) == choices_of(market, applicant)
   if seat_of(first, applicant) is some(school) {
     holder_has_room(market, first, history, applicant, school)
     if history.has(rejection(applicant, school)) {

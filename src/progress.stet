@@ -19,10 +19,6 @@ pub proof fn shorter_lists_have_fewer_choices(market: Market, round: Market) {
 
   require every id: ApplicantId { choices_of(round, id).size <= choices_of(market, id).size }
   claim choice_count(round) <= choice_count(market)
-
-  prove every count in 0..=market.districts.size {
-    all_applicants(round, count) == all_applicants(market, count)
-  }
 }
 
 // How many more notices could ever be saved. Each choice leads to at most two.

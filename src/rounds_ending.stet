@@ -44,7 +44,6 @@ pub fn Rounds.run_laps(edit self, laps: [List<Step>]) -> Size {
     invariant can_go_ahead(self, round) and has_advanced(mark, view(self, round), at % 5)
     invariant stages_left(mark) <= max(0, 2 * choice_count(@market) + 2 - at / 5)
     invariant @market == old @market and is_later(old @first, @first)
-    invariant if (old @second) is some(before) { @second is some(now) and is_later(before, now) }
 
     proof round_ends(mark, self, round)
     if not @is_lap(lap) { return at }
@@ -65,9 +64,9 @@ fn Rounds.run_lap(edit self, steps: [Step], round: ProofOnly<Round>) {
   proof lap_is_seen(self, steps, round)
   proof lap_begins(view(self, round), seen)
   for at, step in steps {
-    invariant can_go_ahead(self, round)
+    // Each errand has advanced, or the step that it waits for is still to come.
     invariant is_in_lap(view(old self, round), view(self, round), seen[at..])
-    invariant @market == old @market and is_later(old @first, @first)
+    invariant can_go_ahead(self, round)
     invariant if (old @second) is some(before) { @second is some(now) and is_later(before, now) }
 
     spec before = view(self, round)
@@ -173,16 +172,6 @@ proof fn lap_is_seen(rounds: Rounds, steps: [Step], round: Round) {
 proof fn last_round_is_open(rounds: Rounds) {
   require rounds.first.placement() is not none
   claim open_round(rounds) == rounds.last_round()
-
-  if rounds.market.has_second_round {
-    prove every district in 0..rounds.market.districts.size {
-      runs_node(rounds.second, district)
-    } by {
-      prove rounds.first.final_offers(district) is not none
-    }
-
-    prove runs_node(rounds.second, 0)
-  }
 }
 
 // `mark` is an earlier state of this round.
@@ -194,11 +183,4 @@ proof fn round_ends(mark: Cluster, rounds: Rounds, round: Round) {
   }
 
   if stages_left(mark) == 0 { no_stage_left_is_the_end(mark, view(rounds, round)) }
-  if round is :second {
-    prove every district in 0..rounds.first.servers.size {
-      rounds.first.final_offers(district) is not none
-    } by {
-      prove runs_node(rounds.second, district)
-    }
-  }
 }
