@@ -35,11 +35,12 @@ pub data Counts { sent: Int = 0, lost: Int = 0, repeated: Int = 0, crashes: Int 
 // `placements` is none if a round didn't end, which would be a bug in the nodes' rules.
 pub data Outcome { placements: Placements?, last_closed_at: Int, counts: Counts }
 
-// Each round numbers its own packets. A trace gives them one series of numbers for the whole run.
-data Packet { id: PacketId, number: Int }
-
 // A node's `turn` is when it saves and sends, one tick after it has been given something to do.
-type Task = start(district: Size) | timer(district: Size) | turn(district: Size) | arrive(Packet)
+type Task =
+  | start(district: Size)
+  | timer(district: Size)
+  | turn(district: Size)
+  | arrive(Round, number: Int, serial: Int)
 
 // `order` breaks ties, so that a replay doesn't depend on how the heap does.
 data Appointment { time: Int, order: Int, task: Task }
@@ -137,7 +138,7 @@ fn Simulation.perform(edit self, task: Task) {
       @has_turn_coming[district] = false
       if @strikes(@faults.crash) { @crash(district) } else { @commit(district) }
     }
-    :arrive(packet) => @arrive(packet)
+    :arrive(round, number, serial) => @arrive(PacketId { round, number }, serial)
   }
 }
 
@@ -190,38 +191,37 @@ fn Simulation.commit(edit self, district: Size) {
   }
 }
 
-fn Simulation.launch(edit self, id: PacketId) {
-  packet = Packet { id, number: @counts.sent }
-  @note(:sent, packet)
+// Each round numbers its own packets. `serial` is a packet's number in the whole run, for the
+// trace.
+fn Simulation.launch(edit self, packet: PacketId) {
+  (serial, envelope) = (@counts.sent, @envelope(packet))
+  @events.push(:packet(:sent, serial, packet.round, envelope))
   @counts.sent += 1
   if @strikes(@faults.loss) {
-    @note(:lost, packet)
+    @events.push(:packet(:lost, serial, packet.round, envelope))
     @counts.lost += 1
-    @rounds.discard(id)
+    @rounds.discard(packet)
   } else {
-    @schedule_within(@faults.delay, :arrive(packet))
+    @schedule_within(@faults.delay, :arrive(packet.round, packet.number, serial))
   }
 }
 
-fn Simulation.arrive(edit self, packet: Packet) {
-  district = @envelope(packet.id).to
-  @note(if @rounds.is_running(packet.id.round, district) { :delivered } else { :missed }, packet)
-  @rounds.deliver(packet.id)
-  @give_turn(district)
+fn Simulation.arrive(edit self, packet: PacketId, serial: Int) {
+  envelope = @envelope(packet)
+  fate: Fate = if @rounds.is_running(packet.round, envelope.to) { :delivered } else { :missed }
+  @events.push(:packet(fate, serial, packet.round, envelope))
+  @rounds.deliver(packet)
+  @give_turn(envelope.to)
   if @strikes(@faults.repeat) {
-    @note(:repeated, packet)
+    @events.push(:packet(:repeated, serial, packet.round, envelope))
     @counts.repeated += 1
-    @schedule_within(@faults.longest_absence(), :arrive(packet))
+    @schedule_within(@faults.longest_absence(), :arrive(packet.round, packet.number, serial))
   } else {
-    @rounds.discard(packet.id)
+    @rounds.discard(packet)
   }
 }
 
-fn Simulation.note(edit self, fate: Fate, packet: Packet) {
-  @events.push(:packet(fate, packet.number, packet.id.round, @envelope(packet.id)))
-}
-
-fn Simulation.envelope(self, id: PacketId) -> Envelope {
-  cluster = @rounds.cluster(id.round) else panic("the round that sent a packet has started")
-  cluster.packets[id.number]
+fn Simulation.envelope(self, packet: PacketId) -> Envelope {
+  cluster = @rounds.cluster(packet.round) else panic("the round that sent a packet has started")
+  cluster.packets[packet.number]
 }
