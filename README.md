@@ -3,7 +3,7 @@
 School districts share an admissions round. Each runs a node that knows only its own applicants and
 schools, and the nodes match them by deferred acceptance. This program runs those nodes on a
 simulated network that loses, delays, reorders and repeats packets, while nodes crash and restart
-with only what they saved.
+with only what they saved. If some applicants withdraw or apply late, the nodes hold a second round.
 
 ## Running it
 
@@ -35,8 +35,8 @@ The same market, options and seed always replay the same run, so any run can be 
 | `--calm-after N` | 500 | The tick at which losses, repeats and crashes stop |
 
 A run goes on until the network is silent, even after every offer is final. With `--repeat 100`
-that's not before `--calm-after`, and the time grows with its square: six applicants take a minute at
-100,000.
+that's not before `--calm-after`, and the time grows with its square: six applicants take a minute
+at 100,000.
 
 The exit code is 1 if a round gets stuck or differs from one machine's, which would be a bug, 2 for
 a bad option or market, and 3 if a command's standard output was lost, or 141 if its reader left.
@@ -61,6 +61,53 @@ end with LF or CR LF. Any other line break within a line is refused.
   two applicants.
 - **`#` begins a comment even inside a word.** In a list, `ps#2 elm` means just `ps`.
 
+## A second round
+
+A market has a second round if it has a `late` or a `withdraw` line, as examples/second_round.txt
+does:
+
+    district north
+    school oak 1: ann bo gil fay
+    applicant ann: oak
+    applicant bo: oak elm
+    withdraw ann
+
+    district south
+    school elm 1: bo dee hal eve
+    school ash 1: gil cy eve
+    applicant cy: ash
+    applicant dee: elm
+    applicant eve: elm ash
+    applicant fay: oak
+    withdraw fay
+
+    district west
+    school pine 1: gil hal
+    late gil: ash oak pine
+    late hal: elm pine
+
+A `late` applicant takes part only in the second round, and schools rank them in their ordinary
+lists. `withdraw` names one of that district's own applicants, above or below it, who takes part in
+the first round and then leaves. A late applicant can't withdraw, and nobody can do so twice.
+
+The first round places everyone as if the late applicants weren't in the file. The second is among
+them and all who stay, with their whole lists. Each school ranks first those who hold its first
+offer, and then the rest, each group in its list's order. So nobody who stays can lose out, and a
+freed seat can start a chain of moves. An arrow marks everyone whose position changed:
+
+    ann: oak -> has withdrawn
+    bo: elm -> oak
+    cy: ash
+    dee: no seat -> elm
+    eve: no seat
+    fay: no seat -> has withdrawn
+    gil: applied late -> pine
+    hal: applied late -> no seat
+
+`run` and `sweep` check both rounds against one machine, and the summary's tick is when the last
+second offer became final. A trace marks each packet `[round 1]` or `[round 2]`, and after
+`north makes its offers final` it has `north makes its second offers final`.
+
 ## How it works
 
 - **Messages are facts.** "Ann applies to oak" and "oak rejects ann" stay true, and a node's state
@@ -74,22 +121,29 @@ end with LF or CR LF. Any other line break within a line is refused.
   node asks the others for theirs, and makes its offers final when they add up to 0. No coordinator
   or snapshot is needed. A district that never returns keeps the others waiting, even if it has no
   applicants or schools.
+- **The second round is the same rules on other lists.** When a district's first offers are final,
+  so are its schools' rosters, which is all that it needs to rank for the second round. Its machine
+  then starts another node, with a journal of its own, and the first goes on answering. A packet that
+  comes too early is missed, and its sender repeats it.
 
 The nodes' rules are in src/node.stet, which builds on ledger, intake (a school) and search (an
-applicant). src/cluster.stet has everything that can happen to the nodes, and src/simulation.stet
-chooses what does. The other cluster_ files, and the modules that say "Only claims use this module",
-are the proofs.
+applicant), and src/market_rounds.stet has each round's lists. src/cluster.stet has everything that
+can happen to one round's nodes, src/rounds.stet puts both rounds on the same machines, and
+src/simulation.stet chooses what happens. The other cluster_ and rounds_ files, and the modules that
+say "Only claims use this module", are the proofs.
 
 A round of 200,000 applicants, 200 schools and 10 districts takes 8 to 15 seconds and 600 MB with
-the default faults. Every node asks every other for its balance, so traffic also grows with the
-square of the number of districts: 1,000 of them take about 40 seconds.
+the default faults. With a second round, it takes about twice as long and 1 GB. Every node asks
+every other for its balance, so traffic also grows with the square of the number of districts: 1,000
+of them take about 40 seconds.
 
 ## What's proved, and what's tested
 
 ### Proved
 
 These hold of the nodes' own code, for any market and any order of deliveries, losses, repeats,
-crashes and restarts. The claims are in src/cluster.stet and src/cluster_guarantees.stet.
+crashes and restarts. They hold of each round, with that round's lists, in which whoever sits it out
+has an empty one. The claims are in src/cluster.stet and src/cluster_guarantees.stet.
 
 - Once every district's offers are final, they are a stable placement, and no stable placement gives
   any applicant a school that they prefer. src/stability.stet defines those words.
@@ -104,11 +158,20 @@ crashes and restarts. The claims are in src/cluster.stet and src/cluster_guarant
   repeats each notice that's still needed on every retry, until its recipient has saved it.
 - No start, crash, delivery, retry or save makes a node panic, unless a 64-bit count overflows.
 
-**The round ends** (src/cluster_ending.stet). Take any state that failures can leave, restart the
+These tie the rounds together (src/rounds.stet and src/rounds_guarantees.stet):
+
+- A running district is in the second round just when there is one and its own first offers are
+  final. Its schools then rank the holders of their first offers first, even after a restart.
+- Nobody who stays gets a second offer that's lower on their list than their first, or loses their
+  seat without getting another.
+- Nothing that happens later, in either round, changes a district's final first offers.
+- A late applicant gets no first offer, and someone who withdraws gets no second one.
+
+**Each round ends** (src/rounds_ending.stet). Take any state that failures can leave, restart the
 nodes that are down, and let nothing fail any more. Call it a *lap* when every node has retried and
 saved, and every packet that was on the network has arrived, in any order and with any other such
-steps among them. Then every district's offers are final within 10 laps for each choice on the
-applicants' lists, and 10 more.
+steps among them. Then every district's first offers are final within 10 laps for each choice on the
+applicants' lists, and 10 more. Any second offers are final within as many again.
 
 Two things are proved outside the nodes:
 
@@ -123,9 +186,9 @@ They assume the failures that the cluster models: a packet is never forged or al
 can cut a save short between two notices, but doesn't damage what was saved before. They don't cover
 running out of memory.
 
-The proof that the round ends is about the nodes. That the simulator restarts them, gives them their
-laps and waits long enough before it calls a round stuck is only tested, under each fault at its
-worst and on long chains of rejections.
+The proof that each round ends is about the nodes. That the simulator restarts them, gives them
+their laps and waits long enough before it calls a round stuck is only tested, under each fault at
+its worst and on long chains of rejections.
 
 ### Only tested
 
@@ -133,7 +196,9 @@ worst and on long chains of rejections.
 - **The simulator's faults:** that each happens as often as its option says, that packets take every
   time up to `--delay`, and that the trace and the counts match what happened.
 - **`solve`,** which is compared with a search of every placement in small markets, and with the
-  nodes on drawn markets of up to 12 districts. The scripts in test/ run 20,000 applicants, and 100
-  districts.
-- **Reading and printing:** that a market is what its file says, that a bad file is refused, and
-  that the output names the right schools.
+  nodes on drawn markets of up to 12 districts, in both rounds. The scripts in test/ run 20,000
+  applicants, and 100 districts.
+- **That an empty list is as good as absence:** that the first round matches that of a file with the
+  late applicants taken out.
+- **Reading and printing:** that a market is what its file says, that a bad file or withdrawal is
+  refused, and that the output names the right schools and has the right arrows.
