@@ -1,6 +1,5 @@
 // Runs a market's rounds in simulated time, on a network and on machines that fail. Every choice
 // comes from one seeded generator, so a run can be replayed from its seed.
-import arrays
 import cli
 import random
 import ./market { Market, Placements }
@@ -44,6 +43,9 @@ type Task =
 
 // `order` breaks ties, so that a replay doesn't depend on how the heap does.
 data Appointment { time: Int, order: Int, task: Task }
+
+// What a commit may change in one round, and the simulation has to act on.
+data Standing { is_closed: Bool, sent_count: Int }
 
 type Simulation {
   rounds: Rounds,
@@ -172,23 +174,27 @@ fn Simulation.crash(edit self, district: Size) {
 
 fn Simulation.commit(edit self, district: Size) {
   unsaved = @unsaved_count(district)
-  was_closed = arrays.map([Round.first, :second], round => @rounds.is_closed(round, district))
-  sent_before = arrays.map([Round.first, :second], round => @rounds.sent_count(round))
+  (first, second) = (@standing(:first, district), @standing(:second, district))
   @rounds.commit(district)
   if unsaved > 0 { @events.push(:saved(district, unsaved)) }
-  for round in Round.all {
-    if @rounds.is_closed(round, district) and not was_closed[Int(round)] {
-      @events.push(:closed(round, district))
-      @last_closed_at = @now
+  @follow_commit(:first, district, first)
+  if @rounds.market.has_second_round { @follow_commit(:second, district, second) }
+}
 
-      // The second round's node has just started.
-      if round != @rounds.last_round() { @retry(district) }
-    }
+fn Simulation.standing(self, round: Round, district: Size) -> Standing {
+  Standing { is_closed: @rounds.is_closed(round, district), sent_count: @rounds.sent_count(round) }
+}
 
-    for number in sent_before[Int(round)]..@rounds.sent_count(round) {
-      @launch(PacketId { round, number })
-    }
+fn Simulation.follow_commit(edit self, round: Round, district: Size, before: Standing) {
+  if @rounds.is_closed(round, district) and not before.is_closed {
+    @events.push(:closed(round, district))
+    @last_closed_at = @now
+
+    // The second round's node has just started.
+    if round != @rounds.last_round() { @retry(district) }
   }
+
+  for number in before.sent_count..@rounds.sent_count(round) { @launch(PacketId { round, number }) }
 }
 
 // Each round numbers its own packets. `serial` is a packet's number in the whole run, for the
