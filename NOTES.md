@@ -4,7 +4,7 @@
 None.
 
 ## Rules that must always hold
-The first six apply to each round. A market has a second round if it has a `late` or `withdraw` line.
+The first six apply to each round. A market with a `late` or `withdraw` line has a second round.
 
 1. **We get the result that one machine would compute.** The final placement is stable, and no
    stable placement gives any applicant a school that they like better.
@@ -27,8 +27,8 @@ The first six apply to each round. A market has a second round if it has a `late
   may not name anyone twice, or anyone who isn't in the file.
 - A school may have no seats, a list may be empty, and so may a district or the whole market.
 - A district may withdraw all of its applicants, and a market may have only late ones.
-- A second-round packet that reaches a district whose first offers aren't final yet is `missed`, like
-  one that reaches a node that's down. Its sender repeats it.
+- A second-round packet that reaches a district whose first offers aren't final yet is `missed`,
+  like one that reaches a node that's down. Its sender repeats it.
 - A trace numbers the packets of both rounds in one series, and the summary counts them together.
 - A node's notices to itself cross the same faulty network as any others.
 - Delays and reordering go on after `--calm-after`. A node that's down at that tick still restarts.

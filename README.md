@@ -123,8 +123,8 @@ second offer became final. A trace marks each packet `[round 1]` or `[round 2]`,
   applicants or schools.
 - **The second round is the same rules on other lists.** When a district's first offers are final,
   so are its schools' rosters, which is all that it needs to rank for the second round. Its machine
-  then starts another node, with a journal of its own, and the first goes on answering. A packet that
-  comes too early is missed, and its sender repeats it.
+  then starts another node, with a journal of its own, and the first goes on answering. A packet
+  that comes too early is missed, and its sender repeats it.
 
 The nodes' rules are in src/node.stet, which builds on ledger, intake (a school) and search (an
 applicant), and src/market_rounds.stet has each round's lists. src/cluster.stet has everything that

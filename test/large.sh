@@ -43,7 +43,8 @@ grep -q 'no seat' simulated
 # The same market, with 3 applicants in 100 leaving and 5 applying late.
 awk '$1 == "applicant" && ++n % 100 < 5 { $1 = "late" }
   { print }
-  $1 == "applicant" && n % 100 >= 97 { print "withdraw " substr($2, 1, length($2) - 1) }' market > changed
+  $1 == "applicant" && n % 100 >= 97 { print "withdraw " substr($2, 1, length($2) - 1) }
+' market > changed
 
 "$PROGRAM" solve changed > solved
 "$PROGRAM" run changed --loss 30 --repeat 30 --crash 2 --calm-after 2000 > simulated

@@ -9,7 +9,7 @@ diff expected solved
 "$PROGRAM" run "$valley" --seed 7 --loss 50 --crash 20 > simulated
 diff expected simulated
 
-# A seed that someone wrote down still replays. These traces are from before there was a second round.
+# A seed that someone wrote down still replays. These traces are older than the second round.
 for seed in 1 2 3; do "$PROGRAM" run "$valley" --seed "$seed" --crash 20 --trace; done > traces
 test "$(cksum < traces)" = '898039756 183746'
 
