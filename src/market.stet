@@ -32,7 +32,15 @@ pub fn Ranking.of<T: Key + Copy>(take order: List<T>) -> Ranking<T>? {
 // the first.
 pub type Attendance = stays | late | withdraws
 
-pub data Applicant { name: Name, choices: Ranking<SchoolId>, attendance: Attendance = :stays }
+pub data Applicant {
+  name: Name,
+  choices: Ranking<SchoolId>,
+  attendance: Attendance = :stays,
+  new_choices: Ranking<SchoolId>? = none,  // for the second round, if they changed their list
+}
+
+fn Applicant.needs_second_round(self) -> Bool { @attendance != :stays or @new_choices is not none }
+
 pub data School { name: Name, seats: Size, ranking: Ranking<ApplicantId> }
 
 // All that one node is told about the market. Other districts appear in it only as ids.
@@ -41,15 +49,20 @@ pub data District { name: Name, applicants: List<Applicant>, schools: List<Schoo
 pub type Market { pub readonly districts: List<District>, pub readonly has_second_round: Bool }
   claim every district in @districts { district.ranks_only_members_of(@districts) }
   claim @has_second_round == any district in @districts {
-    any applicant in district.applicants { applicant.attendance is :late | :withdraws }
+    any applicant in district.applicants {
+      applicant.attendance is :late | :withdraws or applicant.new_choices is not none
+    }
   }
 
 // Everyone on this district's lists exists, so every notice has a node to go to.
 pub spec fn District.ranks_only_members_of(self, districts: [District]) -> Bool {
   (every applicant in @applicants {
-    every id in applicant.choices.order {
-      id.district < districts.size and id.number < districts[id.district].schools.size
-    }
+    are_schools_of(applicant.choices.order, districts)
+      and if applicant.new_choices is some(list) {
+        are_schools_of(list.order, districts)
+      } else {
+        true
+      }
   })
     and every school in @schools {
       every id in school.ranking.order {
@@ -58,12 +71,18 @@ pub spec fn District.ranks_only_members_of(self, districts: [District]) -> Bool 
     }
 }
 
+spec fn are_schools_of(ids: [SchoolId], districts: [District]) -> Bool {
+  every id in ids {
+    id.district < districts.size and id.number < districts[id.district].schools.size
+  }
+}
+
 pub fn Market.new(take districts: List<District>) -> Market {
   proved require every district in districts { district.ranks_only_members_of(districts) }
   claim result.districts == old districts
 
   has_second_round =
-    districts.any(district => district.applicants.any(applicant => applicant.attendance != :stays))
+    districts.any(district => district.applicants.any(applicant => applicant.needs_second_round()))
   Market { districts, has_second_round }
 }
 

@@ -4,7 +4,9 @@
 //     school oak 2: ann bo    # two seats, and it likes ann best
 //     applicant ann: elm oak
 //     late bo: oak
+//     applicant cy: oak
 //     withdraw ann
+//     change cy: elm oak
 import ./market {
   Applicant, ApplicantId, Attendance, District, Market, Name, Ranking, School, SchoolId,
   unprintable_in,
@@ -19,6 +21,7 @@ type Heading =
   | school(name: Name, seats: Size)
   | applicant(name: Name, is_late: Bool)
   | withdraw(Name)
+  | change(Name)
 
 // One line of the file. `ranked` has the names after its colon.
 data Line { number: Int, heading: Heading, ranked: List<Text> }
@@ -29,6 +32,7 @@ data Directory {
   schools: Map<Text, SchoolId> = Map(),
   late: Set<Text> = Set(),
   withdrawals: Map<Text, Int> = Map(),  // the number of the first line that withdraws each name
+  changes: Map<Text, Int> = Map(),      // and of the first that changes their list
 }
 
 pub fn parse(text: Str) -> Market {
@@ -41,7 +45,7 @@ pub fn parse(text: Str) -> Market {
 
   // A ranking may name someone further down the file, so everyone gets an id first.
   directory = assign_ids(lines)
-  var districts = List<District>()
+  var districts = List<District>(), new_lists = Map<ApplicantId, Ranking<SchoolId>>()
   for at, line in lines {
     invariant districts.size == headcounts(lines[..at]).size
     invariant every i, count in headcounts(lines[..at]) {
@@ -70,7 +74,16 @@ pub fn parse(text: Str) -> Market {
         districts[districts.size - 1].applicants.push(Applicant { name, choices, attendance })
       }
       :withdraw(name) => directory.check_withdrawal(line.number, name, districts.size - 1)
+      :change(name) => {
+        id = directory.check_change(line.number, name, districts.size - 1)
+        new_lists[id] = line.ranking(directory.schools, "school")
+      }
     }
+  }
+
+  // These come last, since a change may be above its applicant.
+  for id, list in new_lists {
+    districts[id.district].applicants[id.number].new_choices = list
   }
 
   Market(districts)
@@ -95,14 +108,19 @@ fn parse_line(number: Int, content: Str) -> Line {
     ["applicant", name] if after is not none => :applicant(parse_name(number, name), false)
     ["late", name] if after is not none => :applicant(parse_name(number, name), true)
     ["withdraw", name] if after is none => :withdraw(parse_name(number, name))
+    ["change", name] if after is not none => :change(parse_name(number, name))
     ["school", name, seats] if after is not none =>
       :school(parse_name(number, name), parse_seats(number, seats))
     ["district", ..] => fail invalid(number, "expected `district NAME`")
     ["applicant", ..] => fail invalid(number, "expected `applicant NAME: SCHOOL...`")
     ["late", ..] => fail invalid(number, "expected `late NAME: SCHOOL...`")
     ["withdraw", ..] => fail invalid(number, "expected `withdraw NAME`")
+    ["change", ..] => fail invalid(number, "expected `change NAME: SCHOOL...`")
     ["school", ..] => fail invalid(number, "expected `school NAME SEATS: APPLICANT...`")
-    else => fail invalid(number, "expected `district`, `school`, `applicant`, `late` or `withdraw`")
+    else => fail invalid(
+      number,
+      "expected `district`, `school`, `applicant`, `late`, `withdraw` or `change`",
+    )
   }
 
   Line { number, heading, ranked: (after else "").words().map(name => copy name) }
@@ -160,6 +178,7 @@ fn assign_ids(lines: [Line]) -> Directory {
       :withdraw(name) => if not directory.withdrawals.has(name) {
         directory.withdrawals[name] = line.number
       }
+      :change(name) => if not directory.changes.has(name) { directory.changes[name] = line.number }
     }
   }
 
@@ -170,19 +189,47 @@ fn Directory.attendance_of(self, name: Str) -> Attendance {
   if @late.has(name) { :late } else if @withdrawals.has(name) { :withdraws } else { :stays }
 }
 
-fn Directory.check_withdrawal(self, line_number: Int, name: Str, district: Int) {
+// Finds one of this district's first-round applicants, for a line that has them do `action`.
+fn Directory.own_applicant(
+  self,
+  line_number: Int,
+  name: Str,
+  district: Int,
+  action: Str,
+) -> ApplicantId {
   id = @applicants.get(name) else fail invalid(line_number, "no applicant is named {name}")
   if @late.has(name) {
-    fail invalid(line_number, "{name} applies late, and so can't withdraw")
+    fail invalid(line_number, "{name} applies late, and so can't {action}")
   }
 
   if id.district != district {
     fail invalid(line_number, "{name} belongs to another district")
   }
 
+  id
+}
+
+fn Directory.check_withdrawal(self, line_number: Int, name: Str, district: Int) {
+  _ = @own_applicant(line_number, name, district, "withdraw")
   if @withdrawals[name] != line_number {
     fail invalid(line_number, "{name} has already withdrawn, on line {@withdrawals[name]}")
   }
+}
+
+fn Directory.check_change(self, line_number: Int, name: Str, district: Int) -> ApplicantId {
+  id = @own_applicant(line_number, name, district, "change their list")
+  if @withdrawals.get(name) is some(withdrawal) {
+    fail invalid(
+      line_number,
+      "{name} withdraws on line {withdrawal}, and so can't change their list",
+    )
+  }
+
+  if @changes[name] != line_number {
+    fail invalid(line_number, "{name} has already changed their list, on line {@changes[name]}")
+  }
+
+  id
 }
 
 fn Line.ranking<Id: Key + Copy>(self, ids: Map<Text, Id>, kind: Str) -> Ranking<Id> {

@@ -44,6 +44,30 @@ test "a withdrawal can come above or below its applicant, and late ones keep the
   expect parsed.districts[0].schools[0].ranking.order == [ApplicantId { district: 0, number: 1 }]
 }
 
+test "a change can come above or below its applicant, whose first list stays as it was" {
+  parsed = parse("""
+    district north
+    change bo: elm oak
+    applicant ann: oak
+    applicant bo: oak
+    applicant cy: oak
+    change ann:
+    school oak 1:
+    district south
+    school elm 1:
+    """)
+
+  oak = SchoolId { district: 0, number: 0 }
+  elm = SchoolId { district: 1, number: 0 }
+  [ann, bo, cy] = parsed.districts[0].applicants else panic("a change adds no applicant")
+  expect [ann, bo, cy].all(applicant => applicant.choices.order == [oak])
+  expect ann.new_choices is some(list) and list.order.is_empty()
+  expect bo.new_choices is some(list) and list.order == [elm, oak]
+  expect cy.new_choices is none
+}
+
+expect parse("district n\napplicant ann:\nchange ann:\ndistrict s").has_second_round
+expect not parse("district n\napplicant change: # change change:").has_second_round
 expect parse("district n\ndistrict s\nlate gil:").has_second_round
 expect parse("district n\napplicant ann:\nwithdraw ann\ndistrict s").has_second_round
 
@@ -53,7 +77,7 @@ expect not parse(
 
 test "a market that's written out reads back the same" (seed: u32) {
   crowded = samples.crowded_market(seed)
-  drawn = each(crowded, samples.with_changes(crowded, seed))
+  drawn = each(crowded, samples.with_changes(crowded, seed), samples.with_everything(crowded, seed))
   expect parse(samples.file_text(drawn)) == drawn
 }
 
@@ -90,7 +114,7 @@ fn problem_with(text: Str) -> Text {
 test problem_with {
   "\u{feff}district a"                                   => "none"
   "district a\r\nschool a 1: a\r\napplicant a: a\r\n"    => "none"
-  "pupil ann: oak"                                       => "1: expected `district`, `school`, `applicant`, `late` or `withdraw`"
+  "pupil ann: oak"                                       => "1: expected `district`, `school`, `applicant`, `late`, `withdraw` or `change`"
   "\ndistrict far north"                                 => "2: expected `district NAME`"
   "district n: oak"                                      => "1: expected `district NAME`"
   "district n\napplicant ann"                            => "2: expected `applicant NAME: SCHOOL...`"
@@ -137,3 +161,27 @@ expect problem_with("withdraw ann\ndistrict n\napplicant ann:")
   == "1: a `district` line has to come first"
 
 expect problem_with("late gil:\ndistrict n") == "1: a `district` line has to come first"
+
+expect problem_with("change ann:\ndistrict n\napplicant ann:")
+  == "1: a `district` line has to come first"
+
+fn problem_with_change(lines: Str) -> Text { problem_after_ann("{lines}\nschool oak 1:") }
+
+test problem_with_change {
+  "change ann : oak # moved house"        => "none"
+  "change ann"                            => "3: expected `change NAME: SCHOOL...`"
+  "change ann oak"                        => "3: expected `change NAME: SCHOOL...`"
+  "change: oak"                           => "3: expected `change NAME: SCHOOL...`"
+  "change ann bo: oak\napplicant bo:"     => "3: expected `change NAME: SCHOOL...`"
+  "change ann\u{1b}:"                     => "3: a name can't contain the control character U+001B"
+  "change oak: oak"                       => "3: no applicant is named oak"
+  "change gil:\nlate gil:"                => "3: gil applies late, and so can't change their list"
+  "district s\nchange ann:"               => "4: ann belongs to another district"
+  "change bo:\ndistrict s\napplicant bo:" => "3: bo belongs to another district"
+  "change ann:\nwithdraw ann"             => "3: ann withdraws on line 4, and so can't change their list"
+  "withdraw ann\nchange ann:"             => "4: ann withdraws on line 3, and so can't change their list"
+  "change ann:\n\nchange ann:"            => "5: ann has already changed their list, on line 3"
+  "change bo:\nchange bo:\napplicant bo:" => "4: bo has already changed their list, on line 3"
+  "change ann: elm"                       => "3: no school is named elm"
+  "change bo: oak oak\napplicant bo:"     => "3: the same school is ranked twice"
+}

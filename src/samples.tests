@@ -57,6 +57,32 @@ pub fn with_changes(market: Market, seed: Int) -> Market {
   }
 }
 
+// The same market, in which about half of those who stay have changed their lists. A new list owes
+// nothing to the old one, and can have any length.
+pub fn with_new_lists(market: Market, seed: Int) -> Market {
+  var rng = random.new(seed), districts = market.districts, schools = List<SchoolId>()
+  for district, members in market.districts {
+    for number in 0..members.schools.size { schools.push(SchoolId { district, number }) }
+  }
+
+  for edit members in districts {
+    for edit applicant in members.applicants {
+      if applicant.attendance is :stays and rng.below(2) == 0 {
+        rng.shuffle(edit schools)
+        length = rng.between(0, schools.size)
+        applicant.new_choices = Ranking.of(copy schools[..length]) else panic("each is listed once")
+      }
+    }
+  }
+
+  Market(districts)
+}
+
+// The same market, with withdrawals, late applicants and changed lists.
+pub fn with_everything(market: Market, seed: Int) -> Market {
+  with_new_lists(with_changes(market, seed), seed + 1)
+}
+
 // Some districts are empty, some schools have no seats, and most rankings leave someone out.
 fn draw_market(
   edit rng: random.Rng,
@@ -114,6 +140,10 @@ pub fn file_text(market: Market) -> Text {
         word = if applicant.attendance is :late { "late" } else { "applicant" }
         text.add("{word} {applicant.name}: {names.join(" ")}\n")
         if applicant.attendance is :withdraws { text.add("withdraw {applicant.name}\n") }
+        if applicant.new_choices is some(list) {
+          new_names = list.order.map(id => copy market.school(id).name)
+          text.add("change {applicant.name}: {new_names.join(" ")}\n")
+        }
       }
 
       if members.schools.get(number) is some(school) {
