@@ -1,18 +1,37 @@
 // Deferred acceptance as one machine would run it, with the whole market in view. Simulated rounds
 // are compared with this, so it must share no logic with the nodes.
-import ./market { ApplicantId, Attendance, Market, Placement, Placements, SchoolId }
+import ./market { Applicant, ApplicantId, Attendance, Market, Placement, Placements, SchoolId }
 
 pub fn solve(market: Market) -> Placements {
-  first = solve_round(market, :late, (_, _) => false)
+  first = solve_round(
+    market,
+    :late,
+    (id, at) => market.applicant(id).choices.order.get(at),
+    (_, _) => false,
+  )
   if not market.has_second_round { return Placements { first, second: none } }
-  second = solve_round(market, :withdraws, (school, id) => first[id.district][id.number] == school)
+  second = solve_round(
+    market,
+    :withdraws,
+    (id, at) => second_round_choice(market.applicant(id), first[id.district][id.number], at),
+    (school, id) => first[id.district][id.number] == school,
+  )
+
   Placements { first, second }
 }
 
+// Someone who has tried all of a changed list goes back to their first offer.
+fn second_round_choice(applicant: Applicant, first_offer: SchoolId?, at: Int) -> SchoolId? {
+  list = applicant.new_choices else return applicant.choices.order.get(at)
+  if at == list.order.size { first_offer } else { list.order.get(at) }
+}
+
 // Places everyone but those who are `absent`. A school ranks those who have priority there first.
+// `choice` gives the school at a place in an applicant's list, or none past its end.
 fn solve_round(
   market: Market,
   absent: Attendance,
+  choice: fn(ApplicantId, Int) -> SchoolId?,
   has_priority: fn(SchoolId, ApplicantId) -> Bool,
 ) -> Placement {
   // A rank is a place in the school's list, plus the list's length for someone without priority.
@@ -38,8 +57,7 @@ fn solve_round(
     market.districts.map(d => List<SchoolId?>.filled(d.applicants.size, none))
   var tried = Map<ApplicantId, Int>(), held_ranks = Map<SchoolId, Heap<Size>>()
   while waiting.pop() is some(applicant) {
-    school =
-      market.applicant(applicant).choices.order.get(tried.get(applicant) else 0) else continue
+    school = choice(applicant, tried.get(applicant) else 0) else continue
     tried.increment(applicant)
     rank = ranks.get((school, applicant)) else {
       waiting.push(applicant)

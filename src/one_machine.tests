@@ -103,11 +103,18 @@ test "the placement is stable, and no stable one is better for anyone" {
   expect markets_with_a_choice >= 10
 }
 
-// The second round in the ticket's words, as an ordinary market.
-fn second_market(market: Market, first: Placement) -> Market {
+// The second round in the tickets' words, as an ordinary market. With `can_fall_back`, a first
+// offer that was left off a changed list comes at its end.
+fn second_market(market: Market, first: Placement, can_fall_back: Bool = true) -> Market {
   var districts = market.districts
   for district in 0..districts.size {
-    for edit applicant in districts[district].applicants {
+    for number, edit applicant in districts[district].applicants {
+      if applicant.new_choices.take() is some(list) {
+        var order = list.order
+        if can_fall_back and first[district][number] is some(offer) { order.push_unique(offer) }
+        applicant.choices = Ranking.of(order) else panic("nothing was added twice")
+      }
+
       if applicant.attendance is :withdraws {
         applicant.choices = Ranking.of(List<SchoolId>()) else panic("it's empty")
       }
@@ -132,6 +139,49 @@ test "the second placement is the best stable one, once schools rank their first
   }
 
   expect markets_with_a_choice >= 3
+}
+
+test "with changed lists, the second placement is the best stable one on the new lists" {
+  var markets_with_a_choice = 0
+  for seed in 0..400 {
+    drawn = samples.random_market(seed, 4, 3)
+    for market in [samples.with_new_lists(drawn, seed), samples.with_everything(drawn, seed)] {
+      Placements { first, second: some(second) } = solve(market) else continue
+      if expect_best_stable(second_market(market, first), second) > 1 { markets_with_a_choice += 1 }
+    }
+  }
+
+  expect markets_with_a_choice >= 3
+}
+
+test "falling back changes a market's result only if someone would go from a seat to none" {
+  var clash_count = 0
+  for seed in 0..400 {
+    market = samples.with_everything(samples.crowded_market(seed), seed)
+    Placements { first, second: some(second) } = solve(market) else panic("it has two rounds")
+    as_written = second_market(market, first, can_fall_back: false)
+    unprotected = solve_round(
+      as_written,
+      :withdraws,
+      (id, at) => as_written.applicant(id).choices.order.get(at),
+      (_, _) => false,
+    )
+    someone_loses = applicant_ids(market).any(
+      id => market.applicant(id).attendance is :stays
+        and first[id.district][id.number] is not none
+        and unprotected[id.district][id.number] is none
+    )
+    expect (second != unprotected) == someone_loses
+    if someone_loses { clash_count += 1 }
+  }
+
+  expect 40 <= clash_count <= 360
+}
+
+test "a changed list makes no difference to anyone's first offer" (seed: u32) {
+  drawn = samples.crowded_market(seed)
+  market = each(drawn, samples.with_changes(drawn, seed))
+  expect solve(samples.with_new_lists(market, Int(seed) + 1)).first == solve(market).first
 }
 
 // Takes the late applicants' lines out of the file, and their names out of the schools' lists.
@@ -169,6 +219,23 @@ test "nobody who stays ends with less than their first offer" (seed: u32) {
       expect after is none
     } else {
       expect choice_number(market, id, after) <= choice_number(market, id, before)
+    }
+  }
+}
+
+test "whoever changes their list keeps their seat, or gets one that's higher on the new list" (
+  seed: u32,
+) {
+  market = samples.with_everything(samples.crowded_market(seed), seed)
+  Placements { first, second: some(second) } = solve(market) else panic("it has two rounds")
+  for id in applicant_ids(market) {
+    applicant = market.applicant(id)
+    (before, after) = (first[id.district][id.number], second[id.district][id.number])
+    if applicant.attendance is :stays and after != before {
+      wanted = (applicant.new_choices else applicant.choices).order
+      expect after is some(school)
+        and wanted.find(school) is some(at)
+        and not wanted[..at].any(better => before == better)
     }
   }
 }
