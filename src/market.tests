@@ -15,6 +15,8 @@ const ann = ApplicantId { district: 0, number: 0 }
 const gil = ApplicantId { district: 0, number: 1 }
 const bo = ApplicantId { district: 0, number: 2 }
 const cy = ApplicantId { district: 0, number: 3 }
+const oak = SchoolId { district: 0, number: 0 }
+const elm = SchoolId { district: 0, number: 1 }
 
 fn list_sizes(members: District) -> List<Size> {
   members.applicants.map(applicant => applicant.choices.order.size)
@@ -27,8 +29,24 @@ test "the late sit out the first round" {
 }
 
 test "the withdrawn sit out the second, where each school ranks its own first offers first" {
-  second = market_file.parse(north).districts[0].in_second_round([[ann, cy], []])
+  second =
+    market_file.parse(north).districts[0].in_second_round([oak, none, none, oak], [[ann, cy], []])
   expect list_sizes(second) == [1, 2, 2, 0]
   expect second.schools[0].ranking.order == [cy, ann, gil, bo] and second.schools[0].seats == 2
   expect second.schools[1].ranking.order == [bo, gil]
+}
+
+fn second_list(changed: Str, offer: SchoolId?) -> List<SchoolId> {
+  members = market_file.parse("{north}\nchange ann: {changed}").districts[0]
+  expect members.in_first_round().applicants[0].choices.order == [oak]
+  members.in_second_round([offer, none, none, none], [[], []]).applicants[0].choices.order
+}
+
+test second_list {
+  "elm oak", oak => [elm, oak]
+  "oak elm", oak => [oak, elm]
+  "elm", oak     => [elm, oak]
+  "elm", none    => [elm]
+  "", oak        => [oak]
+  "", none       => []
 }

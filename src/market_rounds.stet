@@ -9,13 +9,18 @@ pub fn District.in_first_round(self) -> District {
   District { ..self, applicants: @applicants.map(applicant => applicant.unless(:late)) }
 }
 
-// `rosters` has those who hold each school's first offer.
-pub fn District.in_second_round(self, rosters: [List<ApplicantId>]) -> District {
-  proved require rosters.size == @schools.size
+// `offers` has each applicant's first offer, and `rosters` has those who hold each school's.
+pub fn District.in_second_round(
+  self,
+  offers: [SchoolId?],
+  rosters: [List<ApplicantId>],
+) -> District {
+  proved require offers.size == @applicants.size, rosters.size == @schools.size
+  proved require every number, offer in offers { is_on_list(offer, @applicants[number]) }
   claim never panics
   claim every district: Size {
     every first: Placement {
-      if are_rosters_in(rosters, district, first) {
+      if are_offers_in(offers, district, first) and are_rosters_in(rosters, district, first) {
         result == second_district(self, district, first)
       }
     }
@@ -23,13 +28,30 @@ pub fn District.in_second_round(self, rosters: [List<ApplicantId>]) -> District 
 
   District {
     name: @name,
-    applicants: @applicants.map(applicant => applicant.unless(:withdraws)),
+    applicants: List.filled_by(
+      @applicants.size,
+      number => @applicants[number].in_second_round(offers[number]),
+    ),
     schools: List.filled_by(@schools.size, number => @schools[number].favoring(rosters[number])),
   }
 }
 
 fn Applicant.unless(self, absent: Attendance) -> Applicant {
   if @attendance == absent { Applicant { ..self, choices: Ranking { order: [] } } } else { self }
+}
+
+// A first offer is a guarantee, so one that's left off a changed list becomes its last choice.
+fn Applicant.in_second_round(self, offer: SchoolId?) -> Applicant {
+  proved require is_on_list(offer, self)
+  claim result == second_applicant(self, offer)
+
+  if @attendance is not :withdraws and @new_choices is some(list) {
+    var order = list.order
+    if offer is some(school) { order.push_unique(school) }
+    return Applicant { ..self, choices: Ranking { order } }
+  }
+
+  @unless(:withdraws)
 }
 
 fn School.favoring(self, roster: [ApplicantId]) -> School {
@@ -54,10 +76,21 @@ pub spec fn first_market(market: Market) -> Market {
 }
 
 spec fn first_district(members: District) -> District {
-  District { ..members, applicants: without_lists(members.applicants, :late) }
+  District {
+    ..members,
+    applicants: members.applicants.map(applicant => first_applicant(applicant)),
+  }
 }
 
-// Those who withdraw apply nowhere, and the schools' rankings depend on the `first` placement.
+spec fn first_applicant(applicant: Applicant) -> Applicant {
+  Applicant {
+    ..applicant,
+    choices: if applicant.attendance is :late { Ranking { order: [] } } else { applicant.choices },
+  }
+}
+
+// Those who withdraw apply nowhere. Changed lists and the schools' rankings depend on the `first`
+// placement.
 pub spec fn second_market(market: Market, first: Placement) -> Market {
   opaque
 
@@ -74,9 +107,25 @@ pub spec fn second_market(market: Market, first: Placement) -> Market {
 spec fn second_district(members: District, district: Size, first: Placement) -> District {
   District {
     name: members.name,
-    applicants: without_lists(members.applicants, :withdraws),
+    applicants: range_list(0, members.applicants.size).map(number => {
+      second_applicant(members.applicants[number], seat_of(first, ApplicantId { district, number }))
+    }),
     schools: range_list(0, members.schools.size)
       .map(number => second_school(members.schools[number], SchoolId { district, number }, first)),
+  }
+}
+
+// A changed list takes the old one's place, followed by the old one's `offer` if it was left off.
+spec fn second_applicant(applicant: Applicant, offer: SchoolId?) -> Applicant {
+  if applicant.attendance is :withdraws {
+    return Applicant { ..applicant, choices: Ranking { order: [] } }
+  }
+
+  list = applicant.new_choices else return applicant
+  if offer is some(school) and applicant.choices.order.has(school) and not list.order.has(school) {
+    Applicant { ..applicant, choices: Ranking { order: list.order + [school] } }
+  } else {
+    Applicant { ..applicant, choices: list }
   }
 }
 
@@ -87,11 +136,14 @@ spec fn second_school(school: School, id: SchoolId, first: Placement) -> School 
   School { ..school, ranking: Ranking { order: holders + others } }
 }
 
-spec fn without_lists(applicants: [Applicant], absent: Attendance) -> [Applicant] {
-  applicants.map(applicant => Applicant {
-    ..applicant,
-    choices: if applicant.attendance == absent { Ranking { order: [] } } else { applicant.choices },
-  })
+spec fn is_on_list(offer: SchoolId?, applicant: Applicant) -> Bool {
+  if offer is some(school) { applicant.choices.order.has(school) } else { true }
+}
+
+spec fn are_offers_in(offers: [SchoolId?], district: Size, placement: Placement) -> Bool {
+  every number, offer in offers {
+    offer == seat_of(placement, ApplicantId { district, number })
+  }
 }
 
 pub spec fn are_rosters_in(

@@ -206,8 +206,8 @@ pub fn Rounds.placements(self) -> Placements? {
   Placements { first, second: try (try @second).placement() }
 }
 
-// Does nothing unless the district is running and its first offers are final. The new rankings
-// aren't saved, since a restarted node has the same rosters.
+// Does nothing unless the district is running and its first offers are final. The new lists and
+// rankings aren't saved, since a restarted node has the same offers and rosters.
 fn start_second_round(market: Market, first: Cluster, edit second: Cluster?, district: Size) {
   proved require district < market.districts.size, market.has_second_round
   proved require first.market == first_market(market)
@@ -221,6 +221,7 @@ fn start_second_round(market: Market, first: Cluster, edit second: Cluster?, dis
       == (runs_node(old second, other) or (other == district and has_final_offers(first, district)))
   }
 
+  offers = first.final_offers(district) else return
   rosters = first.final_rosters(district) else return
   if second is none {
     second = Cluster(
@@ -230,7 +231,7 @@ fn start_second_round(market: Market, first: Cluster, edit second: Cluster?, dis
   }
 
   if edit second is some(cluster) {
-    cluster.start(district, market.districts[district].in_second_round(rosters))
+    cluster.start(district, market.districts[district].in_second_round(offers, rosters))
   }
 }
 

@@ -60,7 +60,8 @@ test "the rules hold in any order of events, and calm periods end both rounds" (
   steps: u8,
 ) {
   drawn = each(samples.random_market(seed, 5, 3), samples.crowded_market(seed))
-  var rounds = Rounds(samples.with_changes(drawn, seed)), rng = random.new(seed)
+  market = each(samples.with_changes(drawn, seed), samples.with_everything(drawn, seed))
+  var rounds = Rounds(market), rng = random.new(seed)
   best = one_machine.solve(rounds.market)
   for round in Round.all {
     for _ in 0..2 * Int(steps) { rounds.take_random_step(edit rng, best) }
@@ -72,9 +73,11 @@ test "the rules hold in any order of events, and calm periods end both rounds" (
 }
 
 test "the rules hold while some districts are in the second round and others in the first" {
+  has_new_lists = each(false, true)
   var overlap_count = 0
   for seed in 0..20 {
-    market = samples.with_changes(samples.crowded_market(seed), seed)
+    var market = samples.with_changes(samples.crowded_market(seed), seed)
+    if has_new_lists { market = samples.with_new_lists(market, seed + 1) }
     var rounds = Rounds(market), rng = random.new(seed), has_overlapped = false
     best = one_machine.solve(market)
     rounds.run_calm_period(:first)
@@ -110,7 +113,20 @@ test "a crash between the rounds doesn't cost anyone their first offer" {
     and first[0][0] is not none
 }
 
-test "a market with neither line never starts a second round" (seed: u32) {
+test "nor does it cost the first offer of someone who left that off their new list" {
+  market = market_file.parse(
+    "district n\nschool oak 1: gil ann\nschool elm 0:\napplicant ann: oak\nlate gil: oak\nchange ann: elm"
+  )
+  var rounds = Rounds(market)
+  rounds.run_calm_period(:first)
+  rounds.crash(0, 0)
+  rounds.run_calm_period(:second)
+  expect rounds.placements() is some(Placements { first, second: some(second) })
+    and second == first
+    and first[0][0] is not none
+}
+
+test "a market with none of those lines never starts a second round" (seed: u32) {
   var rounds = Rounds(samples.random_market(seed, 5, 3))
   for _ in 0..3 { rounds.run_calm_period(:first) }
   expect rounds.second is none and rounds.placements() == one_machine.solve(rounds.market)
@@ -138,7 +154,9 @@ fn Rounds.random_lap(self, edit rng: random.Rng) -> List<Step> {
 // The claim on `run_laps` would say nothing if no steps counted as a lap.
 test "laps can be found after any failures, and they end each round" (seed: u32, steps: u8) {
   drawn = samples.random_market(seed, 5, 3)
-  var rounds = Rounds(each(drawn, samples.with_changes(drawn, seed))), rng = random.new(seed)
+  var rounds =
+    Rounds(each(drawn, samples.with_changes(drawn, seed), samples.with_everything(drawn, seed)))
+  var rng = random.new(seed)
   best = one_machine.solve(rounds.market)
   for _ in 0..steps { rounds.take_random_step(edit rng, best) }
   for district in 0..drawn.districts.size {
@@ -146,7 +164,7 @@ test "laps can be found after any failures, and they end each round" (seed: u32,
   }
 
   for _ in 0..rounds.last_round().number {
-    // Five applicants have at most 15 choices.
+    // Five applicants have at most 15 choices, in either round.
     var rehearsal = copy rounds, laps = List<List<Step>>()
     for _ in 0..10 * 15 + 10 {
       lap = rehearsal.random_lap(edit rng)

@@ -2,7 +2,7 @@
 // comes from one seeded generator, so a run can be replayed from its seed.
 import cli
 import random
-import ./market { Market, Placements }
+import ./market { Applicant, Market, Placements }
 import ./node { Envelope }
 import ./rounds { PacketId, Round, Rounds }
 
@@ -102,11 +102,22 @@ fn Faults.longest_absence(self) -> Int { 4 * @retry_period() }
 
 // A round that's still open at this tick is stuck. Once all is calm and every node is back, each
 // retry period gets at least one new notice saved, and a choice leads to at most two notices. The
-// second round may not get anywhere before the first has ended, so it has as long again.
+// second round may not get anywhere before the first has ended, so its time is added on. A
+// changed list may gain a first offer to fall back on.
 fn Faults.deadline(self, market: Market) -> Int {
-  choices = market.districts.sum(d => d.applicants.sum(applicant => applicant.choices.order.size))
-  round_count = if market.has_second_round { 2 } else { 1 }
-  Int(@calm_after) + @longest_absence() + round_count * (2 * choices + 4) * @retry_period()
+  var periods = periods_needed(market, applicant => applicant.choices.order.size)
+  if market.has_second_round {
+    periods += periods_needed(market, applicant => match applicant.new_choices {
+      some(list) => list.order.size + 1
+      none => applicant.choices.order.size
+    })
+  }
+
+  Int(@calm_after) + @longest_absence() + periods * @retry_period()
+}
+
+fn periods_needed(market: Market, list_size: fn(Applicant) -> Int) -> Int {
+  2 * market.districts.sum(members => members.applicants.sum(list_size)) + 4
 }
 
 fn comes_first(a: Appointment, b: Appointment) -> Bool { (a.time, a.order) < (b.time, b.order) }

@@ -25,13 +25,17 @@ test "a round ends as on one machine, whatever fails first" (
 ) {
   faults = Faults { loss, repeat, crash, delay: u32(extra_delay) + 1, calm_after }
   market = samples.random_market(seed, 5, 3)
-  expect_good_round(each(market, samples.with_changes(market, seed)), faults, seed)
+  expect_good_round(
+    each(market, samples.with_changes(market, seed), samples.with_new_lists(market, seed)),
+    faults,
+    seed,
+  )
 }
 
 test "so does a crowded round among many districts" (seed: u32, calm_after: u8) {
   market = samples.crowded_market(seed)
   expect_good_round(
-    each(market, samples.with_changes(market, seed)),
+    each(market, samples.with_changes(market, seed), samples.with_everything(market, seed)),
     Faults { crash: 10, calm_after },
     seed,
   )
@@ -48,6 +52,25 @@ test "both rounds outlast a long chain of rejections" {
   text = samples.file_text(samples.chain_market(12))
   market = market_file.parse("{text}applicant ann:\nwithdraw ann")
   expect_good_round(market, Faults { delay: each(1, 50), calm_after: each(0, 300) }, 1)
+}
+
+// The first lists are all empty, so a deadline that went by them would come too soon.
+test "the second round outlasts a long chain that's only in the changed lists" {
+  chain = samples.file_text(samples.chain_market(24))
+  var text = ""
+  for line in chain.lines() {
+    if line.strip_prefix("applicant ") is some(rest) {
+      text.add("applicant {rest.cut(':').0}:\nchange {rest}\n")
+    } else {
+      text.add("{line}\n")
+    }
+  }
+
+  expect_good_round(
+    market_file.parse(text),
+    Faults { delay: each(1, 50), calm_after: each(0, 300) },
+    1,
+  )
 }
 
 test "the rounds overlap, and a node can crash between them" {
@@ -81,7 +104,11 @@ test "a round can end while the faults go on" {
 test "a round outlasts each fault at its worst" {
   faults = Faults { loss: each(0, 100), repeat: each(0, 100), crash: each(0, 100), calm_after: 100 }
   market = samples.random_market(2, 5, 3)
-  expect_good_round(each(market, samples.with_changes(market, 2)), faults, 1)
+  expect_good_round(
+    each(market, samples.with_changes(market, 2), samples.with_new_lists(market, 2)),
+    faults,
+    1,
+  )
 }
 
 test "a round ends with no applicants, no schools or no districts" {
@@ -91,7 +118,7 @@ test "a round ends with no applicants, no schools or no districts" {
 
 test "the same seed gives the same run, and another seed doesn't" {
   drawn = samples.random_market(2, 8, 4)
-  market = each(drawn, samples.with_changes(drawn, 2))
+  market = each(drawn, samples.with_changes(drawn, 2), samples.with_everything(drawn, 2))
   expect events_of(market, Faults {}, 7) == events_of(market, Faults {}, 7)
   expect events_of(market, Faults {}, 7) != events_of(market, Faults {}, 8)
 }
