@@ -6,6 +6,7 @@ import ./samples
 const valley: Str = embed "../examples/valley.txt"
 const valley_placement = "ann: oak\nbo: elm\ncy: oak\ndee: ash\neve: pine\nfay: no seat\n"
 const second_round: Str = embed "../examples/second_round.txt"
+const changed_lists: Str = embed "../examples/changed_lists.txt"
 const second_round_placements = """
   ann: oak -> has withdrawn
   bo: elm -> oak
@@ -352,6 +353,10 @@ test "a bad withdrawal is refused, with its line's number" with scenarios {
     ),
   )
 
+  expect_refusal(text, problem)
+}
+
+fn expect_refusal(text: Str, problem: Str) {
   with_tool(() => {
     scenarios.write_file("market.txt", text)
     for command in ["run market.txt", "solve market.txt", "sweep market.txt --runs 3"] {
@@ -382,5 +387,160 @@ test "a trace follows each district through both rounds, and the summary waits f
     last = lines.last_where(line => line.contains("offers final")) else panic("there are six")
     expect result.stderr.starts_with("seed 1: final by tick {last[..5].trim()}, and the same as ")
     expect run_command("sweep second_round --crash 20 --runs 1").stdout == result.stderr
+  })
+}
+
+test "a changed list can name new schools, and free a seat for someone else" with scenarios {
+  text = """
+    district north
+    school oak 1: ann bo
+    school elm 1: bo ann
+    applicant ann: oak elm
+    applicant bo: oak
+    change ann: ash elm oak
+
+    district south
+    school ash 1: cy ann
+    school pine 1: cy dee
+    applicant cy: pine
+    applicant dee: pine
+    change dee: elm pine
+    """
+  lines = """
+    ann: oak -> ash
+    bo: no seat -> oak
+    cy: pine
+    dee: no seat
+    """
+  expect_placements(text, "", lines)
+}
+
+test "a changed list can't displace someone else's first offer" with scenarios {
+  text = """
+    district north
+    school oak 1: bo ann
+    school elm 1: bo
+    school ash 1: cy
+    change bo: oak elm   # oak likes bo best, but ann holds its first offer
+    applicant ann: oak
+    applicant bo: elm
+    applicant cy:
+    change cy: elm ash
+    """
+  lines = """
+    ann: oak
+    bo: elm
+    cy: no seat -> ash
+    """
+  expect_placements(text, "", lines)
+}
+
+test "two applicants who change their lists can trade seats" with scenarios {
+  text = """
+    district north
+    school oak 1: ann bo
+    applicant ann: oak elm
+    change ann: elm oak
+
+    district south
+    school elm 1: bo ann
+    applicant bo: elm oak
+    change bo: oak elm
+    """
+  lines = """
+    ann: oak -> elm
+    bo: elm -> oak
+    """
+  expect_placements(text, "--seed 7 --loss 60 --repeat 60 --crash 30 --calm-after 3000", lines)
+}
+
+test "changed lists, withdrawals and late applicants share one second round" with scenarios {
+  text = """
+    district north
+    school oak 1: ann bo gil
+    applicant ann: oak
+    applicant bo: elm
+    withdraw ann
+    change bo: oak elm
+
+    district south
+    school elm 1: bo cy gil dee
+    school ash 1: dee cy
+    applicant cy: elm
+    applicant dee: elm
+    change cy: ash
+
+    district west
+    late gil: oak elm
+    """
+  lines = """
+    ann: oak -> has withdrawn
+    bo: elm -> oak
+    cy: no seat -> ash
+    dee: no seat
+    gil: applied late -> elm
+    """
+  expect_placements(text, "--seed 11 --crash 20", lines)
+}
+
+test "a first offer that's left off a changed list is kept, unless a school on it has room"
+    with scenarios {
+  text = """
+    district north
+    school oak 3: dee ann bo cy eve
+    applicant ann: oak
+    applicant bo: oak
+    applicant cy: oak
+    change ann: elm
+    change bo: elm
+    change cy:
+    district south
+    school elm 1: ann bo
+    late dee: oak
+    late eve: oak
+    """
+  lines = """
+    ann: oak -> elm
+    bo: oak
+    cy: oak
+    dee: applied late -> oak
+    eve: applied late -> no seat
+    """
+  expect_placements(text, "--crash 20", lines)
+}
+
+test "a bad change is refused, with its line's number" with scenarios {
+  (text, problem) = each(
+    (
+      "district north\nschool oak 1: ann\napplicant ann: oak\ndistrict south\nchange ann: oak\n",
+      "5: ann belongs to another district",
+    ),
+    (
+      "district north\nschool oak 1: gil\nlate gil:\nchange gil: oak\n",
+      "4: gil applies late, and so can't change their list",
+    ),
+    (
+      "district north\nschool oak 1: ann\nchange ann: oak\napplicant ann: oak\nwithdraw ann\n",
+      "3: ann withdraws on line 5, and so can't change their list",
+    ),
+    (
+      "district north\nschool oak 1: ann\nschool elm 1: ann\napplicant ann: oak\nchange ann: elm oak\nchange ann: oak elm\n",
+      "6: ann has already changed their list, on line 5",
+    ),
+  )
+
+  expect_refusal(text, problem)
+}
+
+test "solve, run and sweep agree on the README's changed lists" with scenarios {
+  expect_placements(
+    changed_lists,
+    "",
+    "ann: oak -> ash\nbo: no seat -> oak\ncy: no seat\ndee: pine",
+  )
+  with_tool(() => {
+    scenarios.write_file("market.txt", changed_lists)
+    result = run_command("sweep market.txt --runs 20 --loss 60 --crash 20")
+    expect result.exit_code == 0 and result.stdout.count("the same as on one machine") == 20
   })
 }

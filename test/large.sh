@@ -52,3 +52,20 @@ cmp solved simulated
 test "$(wc -l < simulated)" -eq "${1:-20000}"
 grep -q ': s[0-9]* -> s' simulated
 test "$(grep -c ': s[0-9]* -> no seat' simulated)" = 0
+
+# And with 1 in 5 of the rest changing their list: it's reversed, and loses its old favorite.
+awk '{ print }
+  $1 == "applicant" || $1 == "late" { n++ }
+  $1 == "applicant" && n % 5 == 0 {
+    printf "change %s", $2
+    for (i = NF; i > 3; i--) printf " %s", $i
+    print ""
+  }
+' changed > relisted
+
+"$PROGRAM" solve relisted > resolved
+"$PROGRAM" run relisted --loss 30 --repeat 30 --crash 2 --calm-after 2000 > simulated
+cmp resolved simulated
+test "$(cksum < resolved)" != "$(cksum < solved)"
+test "$(grep -c ': s[0-9]* -> no seat' simulated)" = 0
+test "$(sed 's/ -> .*//' resolved | cksum)" = "$(sed 's/ -> .*//' solved | cksum)"

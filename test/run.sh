@@ -13,6 +13,11 @@ diff expected simulated
 for seed in 1 2 3; do "$PROGRAM" run "$valley" --seed "$seed" --crash 20 --trace; done > traces
 test "$(cksum < traces)" = '898039756 183746'
 
+# And these are older than `change`.
+second=$(dirname "$0")/../examples/second_round.txt
+for seed in 1 2 3; do "$PROGRAM" run "$second" --seed "$seed" --crash 20 --trace; done > traces
+test "$(cksum < traces)" = '2412786143 248279'
+
 code=0
 "$PROGRAM" solve missing 2> err || code=$?
 test "$code" = 2
