@@ -36,7 +36,10 @@ pub data Applicant {
   name: Name,
   choices: Ranking<SchoolId>,
   attendance: Attendance = :stays,
-  new_choices: Ranking<SchoolId>? = none,  // for the second round, if they changed their list
+
+  // For the second round, if they changed their list. It's behind a pointer so that everyone else's
+  // record stays small.
+  new_choices: Frozen<Ranking<SchoolId>>? = none,
 }
 
 fn Applicant.needs_second_round(self) -> Bool { @attendance != :stays or @new_choices is not none }

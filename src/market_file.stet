@@ -83,7 +83,7 @@ pub fn parse(text: Str) -> Market {
 
   // These come last, since a change may be above its applicant.
   for id, list in new_lists {
-    districts[id.district].applicants[id.number].new_choices = list
+    districts[id.district].applicants[id.number].new_choices = Frozen.of(list)
   }
 
   Market(districts)

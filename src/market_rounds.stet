@@ -125,7 +125,7 @@ spec fn second_applicant(applicant: Applicant, offer: SchoolId?) -> Applicant {
   if offer is some(school) and applicant.choices.order.has(school) and not list.order.has(school) {
     Applicant { ..applicant, choices: Ranking { order: list.order + [school] } }
   } else {
-    Applicant { ..applicant, choices: list }
+    Applicant { ..applicant, choices: list.value }
   }
 }
 

@@ -232,7 +232,7 @@ test "whoever changes their list keeps their seat, or gets one that's higher on 
     applicant = market.applicant(id)
     (before, after) = (first[id.district][id.number], second[id.district][id.number])
     if applicant.attendance is :stays and after != before {
-      wanted = (applicant.new_choices else applicant.choices).order
+      wanted = applicant.new_choices?.order else applicant.choices.order
       expect after is some(school)
         and wanted.find(school) is some(at)
         and not wanted[..at].any(better => before == better)

@@ -70,7 +70,8 @@ pub fn with_new_lists(market: Market, seed: Int) -> Market {
       if applicant.attendance is :stays and rng.below(2) == 0 {
         rng.shuffle(edit schools)
         length = rng.between(0, schools.size)
-        applicant.new_choices = Ranking.of(copy schools[..length]) else panic("each is listed once")
+        list = Ranking.of(copy schools[..length]) else panic("each is listed once")
+        applicant.new_choices = Frozen.of(list)
       }
     }
   }
