@@ -41,6 +41,8 @@ pub data Applicant {
   // record stays small.
   new_choices: Frozen<Ranking<SchoolId>>? = none,
 }
+  // The second round may add their first offer to it. Memory runs out long before this fails.
+  where (new_choices?.order.size else 0) < Size.max_items()
 
 fn Applicant.needs_second_round(self) -> Bool { @attendance != :stays or @new_choices is not none }
 

@@ -53,13 +53,9 @@ pub fn parse(text: Str) -> Market {
         and districts[i].schools.size == count.schools
     }
 
-    invariant every district in districts {
-      (every applicant in district.applicants {
-        every id in applicant.choices.order { has_school(lines, id) }
-      })
-        and every school in district.schools {
-          every id in school.ranking.order { has_applicant(lines, id) }
-        }
+    invariant every district in districts { names_only_members_of(district, lines) }
+    invariant every applicant, list in new_lists {
+      has_applicant(lines, applicant) and every id in list.order { has_school(lines, id) }
     }
 
     match line.heading {
@@ -83,6 +79,14 @@ pub fn parse(text: Str) -> Market {
 
   // These come last, since a change may be above its applicant.
   for id, list in new_lists {
+    invariant districts.size == headcounts(lines).size
+    invariant every i, count in headcounts(lines) {
+      districts[i].applicants.size == count.applicants
+        and districts[i].schools.size == count.schools
+    }
+
+    invariant every district in districts { names_only_members_of(district, lines) }
+
     districts[id.district].applicants[id.number].new_choices = Frozen.of(list)
   }
 
@@ -265,6 +269,20 @@ spec fn headcounts(lines: [Line]) -> [Headcount] {
     applicants: last.applicants + Int(line.heading is :applicant(_, _)),
     schools: last.schools + Int(line.heading is :school(_, _)),
   })
+}
+
+spec fn names_only_members_of(district: District, lines: [Line]) -> Bool {
+  (every applicant in district.applicants {
+    (every id in applicant.choices.order { has_school(lines, id) })
+      and if applicant.new_choices is some(list) {
+        every id in list.order { has_school(lines, id) }
+      } else {
+        true
+      }
+  })
+    and every school in district.schools {
+      every id in school.ranking.order { has_applicant(lines, id) }
+    }
 }
 
 spec fn has_applicant(lines: [Line], id: ApplicantId) -> Bool {

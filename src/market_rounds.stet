@@ -117,6 +117,12 @@ spec fn second_district(members: District, district: Size, first: Placement) -> 
 
 // A changed list takes the old one's place, followed by the old one's `offer` if it was left off.
 spec fn second_applicant(applicant: Applicant, offer: SchoolId?) -> Applicant {
+  claim result.new_choices == applicant.new_choices and result.attendance == applicant.attendance
+  claim every school in result.choices.order {
+    applicant.choices.order.has(school)
+      or (applicant.new_choices is some(list) and list.order.has(school))
+  }
+
   if applicant.attendance is :withdraws {
     return Applicant { ..applicant, choices: Ranking { order: [] } }
   }

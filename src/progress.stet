@@ -1,10 +1,10 @@
 // Why a history can't go on growing, and can't stop short. Only claims use this module.
 import ./balances { all_applicants }
 import ./history { due_names_members, is_due, is_lawful, is_within }
-import ./market { ApplicantId, Market, SchoolId }
+import ./market { ApplicantId, Market, Placement, SchoolId, second_market }
 import ./notice { Notice, application, rejection }
 import ./outcome { current_choice, is_settled }
-import ./stability { choices_of }
+import ./stability { choices_of, has_applicant }
 
 // The length of all the applicants' lists together.
 pub spec fn choice_count(market: Market) -> Int {
@@ -19,6 +19,28 @@ pub proof fn shorter_lists_have_fewer_choices(market: Market, round: Market) {
 
   require every id: ApplicantId { choices_of(round, id).size <= choices_of(market, id).size }
   claim choice_count(round) <= choice_count(market)
+}
+
+// The same, with each changed list in the old one's place, and one more choice to fall back on.
+pub spec fn second_choice_count(market: Market) -> Int {
+  all_applicants(market, market.districts.size)
+    .sum(applicant => second_list_size(market, applicant))
+}
+
+spec fn second_list_size(market: Market, id: ApplicantId) -> Int {
+  if has_applicant(market, id)
+      and market.districts[id.district].applicants[id.number].new_choices is some(list) {
+    list.order.size + 1
+  } else {
+    choices_of(market, id).size
+  }
+}
+
+pub proof fn second_lists_are_bounded(market: Market, first: Placement) {
+  claim choice_count(second_market(market, first)) <= second_choice_count(market)
+
+  round = second_market(market, first)
+  prove every id: ApplicantId { choices_of(round, id).size <= second_list_size(market, id) }
 }
 
 // How many more notices could ever be saved. Each choice leads to at most two.

@@ -8,12 +8,16 @@ import ./cluster {
   has_advanced, is_calm_step, is_in_lap, is_lap_of, lap_begins, lap_goes_on,
   no_stage_left_is_the_end, stages_left,
 }
-import ./fallback { first_offer_is_a_floor }
-import ./market { ApplicantId, Market, Placements, first_market, second_market }
+import ./fallback { first_offer_is_a_floor, is_no_worse }
+import ./market {
+  Applicant, ApplicantId, Market, Placements, SchoolId, first_market, second_market,
+}
 import ./ledger { count_overflowed }
 import ./outcome { current_placement, is_settled, settled_is_complete, settled_is_optimal }
-import ./progress { choice_count, shorter_lists_have_fewer_choices }
-import ./stability { has_applicant, is_applicant_optimal, prefers }
+import ./progress {
+  choice_count, second_choice_count, second_lists_are_bounded, shorter_lists_have_fewer_choices,
+}
+import ./stability { has_applicant, is_applicant_optimal }
 
 pub table Round | number: Int {
   first         | 1

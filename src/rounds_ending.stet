@@ -22,7 +22,7 @@ fn Rounds.all_arrive(self, round: Round, steps: [Step]) -> Bool {
 
 // Runs the laps until one leaves something out, and returns how many it ran. The rounds can be in
 // any state that failures have left them in, as long as the machines have restarted. Enough laps
-// end the first round, and from any state in which that has ended, as many again end the second.
+// end the first round, and from any state in which that has ended, enough more end the second.
 pub fn Rounds.run_laps(edit self, laps: [List<Step>]) -> Size {
   proved require all_are_running(@first)
   claim never panics except [count_overflowed]
@@ -30,7 +30,8 @@ pub fn Rounds.run_laps(edit self, laps: [List<Step>]) -> Size {
   claim all_are_running(@first)
   claim result == laps.size or (result < laps.size and not @is_lap(laps[result]))
   claim if result >= 10 * choice_count(@market) + 10 { @first.placement() is not none }
-  claim if result >= 10 * choice_count(@market) + 10 and (old @first).placement() is not none {
+  claim if result >= 10 * second_choice_count(@market) + 10
+      and (old @first).placement() is not none {
     @placements() is not none
   }
 
@@ -42,7 +43,7 @@ pub fn Rounds.run_laps(edit self, laps: [List<Step>]) -> Size {
 
   for at, lap in laps {
     invariant can_go_ahead(self, round) and has_advanced(mark, view(self, round), at % 5)
-    invariant stages_left(mark) <= max(0, 2 * choice_count(@market) + 2 - at / 5)
+    invariant stages_left(mark) <= max(0, 2 * most_choices(@market, round) + 2 - at / 5)
     invariant @market == old @market and is_later(old @first, @first)
 
     proof round_ends(mark, self, round)
@@ -157,11 +158,20 @@ spec fn view(rounds: Rounds, round: Round) -> Cluster {
   if round is :second and rounds.second is some(second) { second } else { rounds.first }
 }
 
+spec fn most_choices(market: Market, round: Round) -> Int {
+  if round is :first { choice_count(market) } else { second_choice_count(market) }
+}
+
 proof fn market_bounds_the_choices(rounds: Rounds) {
   require all_are_running(rounds.first)
-  claim choice_count(view(rounds, open_round(rounds)).market) <= choice_count(rounds.market)
+  claim choice_count(view(rounds, open_round(rounds)).market)
+    <= most_choices(rounds.market, open_round(rounds))
 
-  shorter_lists_have_fewer_choices(rounds.market, view(rounds, open_round(rounds)).market)
+  shorter_lists_have_fewer_choices(rounds.market, rounds.first.market)
+  second_lists_are_bounded(
+    rounds.market,
+    current_placement(rounds.first.market, rounds.first.history),
+  )
 }
 
 proof fn lap_is_seen(rounds: Rounds, steps: [Step], round: Round) {

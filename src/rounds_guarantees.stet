@@ -2,14 +2,18 @@
 // of each round by itself.
 part of rounds
 
-// This goes by the applicant's own list in the file, and holds as soon as their district has both
-// offers, whatever the others are doing.
+// This goes by the applicant's own list in the file, or the new one if they changed it, and holds
+// as soon as their district has both offers, whatever the others are doing.
 pub proof fn nobody_who_stays_ends_with_less(rounds: Rounds, applicant: ApplicantId) {
   require has_applicant(rounds.market, applicant)
   require rounds.market.applicant(applicant).attendance is :stays
   claim if rounds.first.final_offers(applicant.district) is some(before)
       and rounds.second?.final_offers(applicant.district) is some(after) {
-    not prefers(rounds.market, applicant, before[applicant.number], after[applicant.number])
+    is_no_worse(
+      rounds.market.applicant(applicant),
+      before[applicant.number],
+      after[applicant.number],
+    )
   }
 
   if rounds.second is some(second) {
