@@ -9,9 +9,8 @@ import ./cluster {
   no_stage_left_is_the_end, stages_left,
 }
 import ./fallback { first_offer_is_a_floor, is_no_worse }
-import ./market {
-  Applicant, ApplicantId, Market, Placements, SchoolId, first_market, second_market,
-}
+import ./first_offers { differ_only_in_changes, first_placements_agree }
+import ./market { ApplicantId, Market, Placements, first_market, second_market }
 import ./ledger { count_overflowed }
 import ./outcome { current_placement, is_settled, settled_is_complete, settled_is_optimal }
 import ./progress {

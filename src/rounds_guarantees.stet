@@ -50,3 +50,26 @@ pub proof fn first_offers_never_change(rounds: Rounds, later: Rounds, district: 
 
   final_offers_never_change(rounds.first, later.first, district)
 }
+
+// The two runs can have gone through quite different faults, and one may have no second round.
+pub proof fn changed_lists_leave_first_offers_alone(
+  rounds: Rounds,
+  other: Rounds,
+  applicant: ApplicantId,
+) {
+  require differ_only_in_changes(rounds.market, other.market),
+    has_applicant(rounds.market, applicant)
+  claim if rounds.first.final_offers(applicant.district) is some(offers)
+      and other.first.final_offers(applicant.district) is some(other_offers) {
+    offers[applicant.number] == other_offers[applicant.number]
+  }
+
+  if rounds.first.final_offers(applicant.district) is not none
+      and other.first.final_offers(applicant.district) is not none {
+    placement = current_placement(rounds.first.market, rounds.first.history)
+    other_placement = current_placement(other.first.market, other.first.history)
+    settled_is_optimal(rounds.first.market, rounds.first.history, placement)
+    settled_is_optimal(other.first.market, other.first.history, other_placement)
+    first_placements_agree(rounds.market, other.market, placement, other_placement, applicant)
+  }
+}
