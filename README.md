@@ -3,7 +3,8 @@
 School districts share an admissions round. Each runs a node that knows only its own applicants and
 schools, and the nodes match them by deferred acceptance. This program runs those nodes on a
 simulated network that loses, delays, reorders and repeats packets, while nodes crash and restart
-with only what they saved. If some applicants withdraw or apply late, the nodes hold a second round.
+with only what they saved. If some applicants withdraw, apply late or change their lists, the nodes
+hold a second round.
 
 ## Running it
 
@@ -56,15 +57,16 @@ control character or a mark that changes the direction of text. The file is UTF-
 end with LF or CR LF. Any other line break within a line is refused.
 
 - **Lists may be partial.** Nobody is matched with someone who isn't on their list, so an applicant
-  can end with no seat while a school that didn't rank them has an empty one.
+  can end with no seat while a school that didn't rank them has an empty one. The one exception is
+  a first offer that's left off a [changed list](#changing-a-list).
 - **Names are compared byte for byte.** `José`, typed with two different encodings of the accent, is
   two applicants.
 - **`#` begins a comment even inside a word.** In a list, `ps#2 elm` means just `ps`.
 
 ## A second round
 
-A market has a second round if it has a `late` or a `withdraw` line, as examples/second_round.txt
-does:
+A market has a second round if it has a `late`, `withdraw` or `change` line.
+examples/second_round.txt has the first two:
 
     district north
     school oak 1: ann bo gil fay
@@ -108,6 +110,41 @@ freed seat can start a chain of moves. An arrow marks everyone whose position ch
 second offer became final. A trace marks each packet `[round 1]` or `[round 2]`, and after
 `north makes its offers final` it has `north makes its second offers final`.
 
+## Changing a list
+
+`change` gives an applicant a new list for the second round, as in examples/changed_lists.txt:
+
+    district north
+    school oak 1: ann bo
+    school elm 1: bo ann
+    applicant ann: oak elm
+    applicant bo: oak
+    change ann: ash elm oak
+
+    district south
+    school ash 1: cy ann
+    school pine 1: dee cy
+    applicant cy: pine
+    applicant dee: pine
+    change cy: elm pine
+    change dee: ash
+
+The first round uses the `applicant` line, and the second uses the new list, which needn't resemble
+it. Schools rank as they always do in that round, and take nobody who isn't on their own list.
+
+    ann: oak -> ash
+    bo: no seat -> oak
+    cy: no seat
+    dee: pine
+
+**A first offer is still a guarantee.** If it's left off the new list, it counts as that list's last
+choice. Dee asked only for ash, which doesn't rank her, so she keeps pine. Even an empty list keeps
+the seat: to give one up, use `withdraw`.
+
+`change` names one of that district's own applicants, above or below it, and only that district's
+node is told. Its list follows the same rules as any applicant's. Someone who is late or withdraws
+can't change their list, and nobody can do so twice.
+
 ## How it works
 
 - **Messages are facts.** "Ann applies to oak" and "oak rejects ann" stay true, and a node's state
@@ -122,9 +159,9 @@ second offer became final. A trace marks each packet `[round 1]` or `[round 2]`,
   or snapshot is needed. A district that never returns keeps the others waiting, even if it has no
   applicants or schools.
 - **The second round is the same rules on other lists.** When a district's first offers are final,
-  so are its schools' rosters, which is all that it needs to rank for the second round. Its machine
-  then starts another node, with a journal of its own, and the first goes on answering. A packet
-  that comes too early is missed, and its sender repeats it.
+  so are its schools' rosters, and those two are all that it needs for the second round's lists. Its
+  machine then starts another node, with a journal of its own, and the first goes on answering. A
+  packet that comes too early is missed, and its sender repeats it.
 
 The nodes' rules are in src/node.stet, which builds on ledger, intake (a school) and search (an
 applicant), and src/market_rounds.stet has each round's lists. src/cluster.stet has everything that
@@ -143,7 +180,8 @@ of them take about 40 seconds.
 
 These hold of the nodes' own code, for any market and any order of deliveries, losses, repeats,
 crashes and restarts. They hold of each round, with that round's lists, in which whoever sits it out
-has an empty one. The claims are in src/cluster.stet and src/cluster_guarantees.stet.
+has an empty one. In the second, a changed list stands in for the old one, followed by the first
+offer if that was left off. The claims are in src/cluster.stet and src/cluster_guarantees.stet.
 
 - Once every district's offers are final, they are a stable placement, and no stable placement gives
   any applicant a school that they prefer. src/stability.stet defines those words.
@@ -162,8 +200,10 @@ These tie the rounds together (src/rounds.stet and src/rounds_guarantees.stet):
 
 - A running district is in the second round just when there is one and its own first offers are
   final. Its schools then rank the holders of their first offers first, even after a restart.
-- Nobody who stays gets a second offer that's lower on their list than their first, or loses their
-  seat without getting another.
+- Everyone who stays keeps what the first round gave them, or gets a school that's higher on their
+  list, which is the new one if they changed it. Any school on a list is higher than one that's not.
+- A changed list makes no difference to anyone's first offer: two markets that differ only in their
+  changed lists give the same ones, whatever fails in either.
 - Nothing that happens later, in either round, changes a district's final first offers.
 - A late applicant gets no first offer, and someone who withdraws gets no second one.
 
@@ -171,7 +211,8 @@ These tie the rounds together (src/rounds.stet and src/rounds_guarantees.stet):
 nodes that are down, and let nothing fail any more. Call it a *lap* when every node has retried and
 saved, and every packet that was on the network has arrived, in any order and with any other such
 steps among them. Then every district's first offers are final within 10 laps for each choice on the
-applicants' lists, and 10 more. Any second offers are final within as many again.
+applicants' lists, and 10 more. Any second offers are final within as many again, counting each
+changed list, and one more choice, in place of the old one.
 
 Two things are proved outside the nodes:
 
@@ -200,5 +241,7 @@ its worst and on long chains of rejections.
   applicants, and 100 districts.
 - **That an empty list is as good as absence:** that the first round matches that of a file with the
   late applicants taken out.
-- **Reading and printing:** that a market is what its file says, that a bad file or withdrawal is
-  refused, and that the output names the right schools and has the right arrows.
+- **That falling back on a first offer** alters the result only in a market where someone would
+  otherwise go from a seat to none.
+- **Reading and printing:** that a market is what its file says, that a bad file, withdrawal or
+  change is refused, and that the output names the right schools and has the right arrows.
