@@ -37,19 +37,19 @@ pub proof fn first_offer_is_a_floor(
     current_choice(second_market(market, first), history, applicant),
   )
 
+  offer = seat_of(first, applicant)
+  prove is_acceptable(first_market(market), applicant, offer)
   second = second_market(market, first)
-  if seat_of(first, applicant) is some(school) {
+  if offer is some(school) {
     holder_has_room(market, first, history, applicant, school)
     if history.has(rejection(applicant, school)) {
       saved_is_due(second, history, rejection(applicant, school))
     }
   }
 
-  offer = seat_of(first, applicant)
   choices = choices_of(second, applicant)
   wanted =
     market.applicant(applicant).new_choices?.order else market.applicant(applicant).choices.order
-  prove is_acceptable(first_market(market), applicant, offer)
   prove if offer is some(school) and not wanted.has(school) {
     choices == wanted + [school]
   } else {

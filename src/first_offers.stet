@@ -58,14 +58,4 @@ proof fn first_lists_agree(market: Market, other: Market) {
 proof fn stays_stable(market: Market, other: Market, placement: Placement) {
   require have_same_lists(market, other), is_stable(market, placement)
   claim is_stable(other, placement)
-
-  prove every school: SchoolId {
-    pupil_count(other, placement, school) == pupil_count(market, placement, school)
-  }
-
-  prove every applicant: ApplicantId {
-    every school: SchoolId { not would_both_rather(other, placement, applicant, school) }
-  } by {
-    prove not would_both_rather(market, placement, applicant, school)
-  }
 }
