@@ -179,9 +179,13 @@ of them take about 40 seconds.
 ### Proved
 
 These hold of the nodes' own code, for any market and any order of deliveries, losses, repeats,
-crashes and restarts. They hold of each round, with that round's lists, in which whoever sits it out
-has an empty one. In the second, a changed list stands in for the old one, followed by the first
-offer if that was left off. The claims are in src/cluster.stet and src/cluster_guarantees.stet.
+crashes and restarts.
+
+Each round is judged by its own lists, and whoever sits it out has an empty one. In the second
+round, each school ranks the holders of its first offers first. A changed list replaces the old one,
+and a first offer that was left off is added at its end.
+
+These hold within each round (src/cluster.stet and src/cluster_guarantees.stet):
 
 - Once every district's offers are final, they are a stable placement, and no stable placement gives
   any applicant a school that they prefer. src/stability.stet defines those words.
@@ -201,7 +205,8 @@ These tie the rounds together (src/rounds.stet and src/rounds_guarantees.stet):
 - A running district is in the second round just when there is one and its own first offers are
   final. Its schools then rank the holders of their first offers first, even after a restart.
 - Everyone who stays keeps what the first round gave them, or gets a school that's higher on their
-  list, which is the new one if they changed it. Any school on a list is higher than one that's not.
+  list. If they changed their list, that means the new one. If it leaves their first offer off, they
+  get a school that's on it, or else keep that offer.
 - A changed list makes no difference to anyone's first offer: two markets that differ only in their
   changed lists give the same ones, whatever fails in either.
 - Nothing that happens later, in either round, changes a district's final first offers.
@@ -211,15 +216,15 @@ These tie the rounds together (src/rounds.stet and src/rounds_guarantees.stet):
 nodes that are down, and let nothing fail any more. Call it a *lap* when every node has retried and
 saved, and every packet that was on the network has arrived, in any order and with any other such
 steps among them. Then every district's first offers are final within 10 laps for each choice on the
-applicants' lists, and 10 more. Any second offers are final within as many again, counting each
-changed list, and one more choice, in place of the old one.
+applicants' lists, and 10 more. After that, any second round ends within a limit that's worked out
+the same way. There, someone who changed their list counts as their new choices plus one.
 
 Two things are proved outside the nodes:
 
 - Everyone on a list in a market exists, even if the market was read from a file.
 - `run` and `sweep` only exit with 0, or say "the same as on one machine", if each round ended with
-  the placement that `solve` gives for that market. That's because they check every round. `sweep`
-  only exits with 0 after as many rounds as were asked for.
+  the placement that `solve` gives for that market. That's because they check it on every run.
+  `sweep` only exits with 0 after as many runs as `--runs` asked for.
 
 ### Where the proofs stop
 
@@ -234,6 +239,8 @@ its worst and on long chains of rejections.
 ### Only tested
 
 - **Replay.** The compiler also checks that the simulator uses no clock or outside randomness.
+- **Seeds and options:** that `run` and `sweep` pass them on to the simulator, and that each run of
+  a sweep has its own seed.
 - **The simulator's faults:** that each happens as often as its option says, that packets take every
   time up to `--delay`, and that the trace and the counts match what happened.
 - **`solve`,** which is compared with a search of every placement in small markets, and with the
