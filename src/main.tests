@@ -544,3 +544,39 @@ test "solve, run and sweep agree on the README's changed lists" with scenarios {
     expect result.exit_code == 0 and result.stdout.count("the same as on one machine") == 20
   })
 }
+
+fn cut_warning(line_number: Int) -> Text {
+  "matcher: market.txt:{line_number}: "
+    + "the last line has no line ending, so the file may be cut short\n"
+}
+
+test "a file whose last line has no line ending is read as it stands, with a warning"
+    with scenarios {
+  (text, line_number, lines) = each(
+    (
+      "district north\nschool oak 1: ann anna bo\napplicant ann: oak\napplicant anna: oak\napplicant bo: oak\nwithdraw ann",
+      6,
+      "ann: oak -> has withdrawn\nanna: no seat -> oak\nbo: no seat\n",
+    ),
+    (
+      "district north\nschool oak 1: ann\nschool elm 1: ann\napplicant ann: oak\nchange ann:",
+      5,
+      "ann: oak\n",
+    ),
+    (
+      "district north\r\nschool oak 1: ann\r\napplicant ann: oak\r\n\r\n# withdrawals\r",
+      5,
+      "ann: oak\n",
+    ),
+  )
+
+  with_tool(() => {
+    scenarios.write_file("market.txt", text)
+    warning = cut_warning(line_number)
+    expect run_command("solve market.txt") == CommandResult { stdout: lines, stderr: warning }
+
+    result = run_command("run market.txt")
+    expect result.exit_code == 0 and result.stdout == lines
+    expect result.stderr.starts_with("{warning}seed 1: final by tick ")
+  })
+}
