@@ -40,7 +40,16 @@ claim before report.summary(_, outcome) {
   last one_machine.solve returned expected and outcome.placements == expected
 }
 
+// No command can get a market from a file in any other way.
+claim never uses files except [load]
+
 fn load(file: cli.File) -> Market {
+  // No market is accepted in silence from a file that stops partway through a line.
+  claim if succeeds {
+    last io.read_text returned text
+      and io.print_error.calls.size == if text.is_empty() or text.ends_with("\n") { 0 } else { 1 }
+  }
+
   text = io.read_text(file.path()) catch e { fail Failure { exit_code: bad_input, message: "{e}" } }
   market_file.parse(text) catch e {
     fail Failure { exit_code: bad_input, message: "{file.text()}:{e.line_number}: {e.problem}" }

@@ -580,3 +580,39 @@ test "a file whose last line has no line ending is read as it stands, with a war
     expect result.stderr.starts_with("{warning}seed 1: final by tick ")
   })
 }
+
+// A file can be cut after any byte, even within a character, or between CR and LF.
+test "wherever a file is cut, it's refused, or ends with a whole line, or gets the warning" (
+  seed: u32,
+  lost: u16,
+) with scenarios {
+  drawn = samples.with_everything(samples.random_market(seed, 3, 2), seed)
+  ending = each("\n", "\r\n")
+  whole = "{samples.file_text(drawn)}\n  # Zoë\n".replace("\n", ending)
+
+  // Most early cuts are refused, so try one near the end too.
+  kept = whole.bytes[..whole.size - Int(lost) % each(40, whole.size + 1)]
+  with_tool(() => expect_warning_if_cut(kept))
+}
+
+test "a file with nothing in it gets no warning, but one with a single character does"
+    with scenarios {
+  text = each("", "\n", "\r", " ", "#", "\u{feff}")
+  with_tool(() => expect_warning_if_cut(text.bytes))
+}
+
+// Each command has to do just what it does once the last line is ended, apart from the warning.
+fn expect_warning_if_cut(contents: [u8]) {
+  is_cut = contents.last() is some(last) and last != '\n'
+  for command in ["solve", "run --calm-after 0", "sweep --calm-after 0 --runs 2"] {
+    scenarios.write_file("market.txt", if is_cut { concat([contents, "\n"]) } else { contents })
+    var expected = run_command("{command} market.txt")
+    expect not expected.stderr.contains("cut short")
+    if is_cut and expected.exit_code != bad_input {
+      expected.stderr = cut_warning(contents.split('\n').count()) + expected.stderr
+    }
+
+    scenarios.write_file("market.txt", contents)
+    expect run_command("{command} market.txt") == expected
+  }
+}
