@@ -62,6 +62,14 @@ end with LF or CR LF. Any other line break within a line is refused.
 - **Names are compared byte for byte.** `José`, typed with two different encodings of the accent, is
   two applicants.
 - **`#` begins a comment even inside a word.** In a list, `ps#2 elm` means just `ps`.
+- **A file that's cut short can pass for another market,** as when `withdraw anna` becomes
+  `withdraw ann`. So if a market is accepted, and its file isn't empty and doesn't end with LF,
+  `run`, `sweep` and `solve` first print this on standard error, and then carry on as usual:
+
+      matcher: market.txt:6: the last line has no line ending, so the file may be cut short
+
+  That's so even if the last line is blank or a comment, or ends with CR alone. A file that's cut
+  exactly at the end of a line can't be told from a whole one, and gets no warning.
 
 ## A second round
 
@@ -219,8 +227,11 @@ steps among them. Then every district's first offers are final within 10 laps fo
 applicants' lists, and 10 more. After that, any second round ends within a limit that's worked out
 the same way. There, someone who changed their list counts as their new choices plus one.
 
-Two things are proved outside the nodes:
+Three things are proved outside the nodes:
 
+- Loading a market prints one message on standard error if its file stops partway through a line,
+  and otherwise none. No command reads a file in any other way. The message's words and line number
+  are only tested.
 - Everyone on a list in a market exists, even if the market was read from a file.
 - `run` and `sweep` only exit with 0, or say "the same as on one machine", if each round ended with
   the placement that `solve` gives for that market. That's because they check it on every run.

@@ -51,9 +51,17 @@ fn load(file: cli.File) -> Market {
   }
 
   text = io.read_text(file.path()) catch e { fail Failure { exit_code: bad_input, message: "{e}" } }
-  market_file.parse(text) catch e {
+  market = market_file.parse(text) catch e {
     fail Failure { exit_code: bad_input, message: "{file.text()}:{e.line_number}: {e.problem}" }
   }
+
+  if not text.is_empty() and not text.ends_with("\n") {
+    warning = "{file.text()}:{text.count("\n") + 1}: "
+      + "the last line has no line ending, so the file may be cut short"
+    io.print_error("matcher: {system.unquoted_line(warning)}")
+  }
+
+  market
 }
 
 fn print(text: Str) {
