@@ -34,6 +34,18 @@ pub fn chain_market(length: Size) -> Market {
   market_file.parse(text)
 }
 
+// One applicant, in the first district, who tries schools with no seats all over the market. Their
+// list is on a line that begins with `start`, such as "late ann:".
+pub fn long_list_market(start: Str, length: Size, district_count: Size) -> Market {
+  var text = "district d0\n{start} {List.filled_by(length, i => "s{i}").join(" ")}\n"
+  for district in 0..district_count {
+    if district > 0 { text.add("district d{district}\n") }
+    for i in district..length by district_count { text.add("school s{i} 0:\n") }
+  }
+
+  market_file.parse(text)
+}
+
 // The same market, with about one applicant in five late and one in five withdrawing. If it has any
 // applicants, it has a second round.
 pub fn with_changes(market: Market, seed: Int) -> Market {

@@ -300,3 +300,27 @@ test "the deadline waits for nodes that are still down when the calm begins" {
     expect_good_round(market, Faults { crash: 100, calm_after: 2 }, seed)
   }
 }
+
+// It mustn't cost a few for each pair of districts, whatever those packets say. Nor may the nodes
+// save packets by being slow to notice the end.
+test "each rejection in a long chain costs a few packets a district, and the end is soon noticed" (
+  seed: u32,
+  size: u8,
+  extra_delay: u8,
+  calm_after: u8,
+) {
+  district_count = 8 + Int(size) % 8
+  length = 40 * district_count + size
+  start = ["applicant ann:", "late ann:", "applicant ann:\nchange ann:"][seed % 3]
+  market = samples.long_list_market(start, length, district_count)
+  faults = Faults { delay: u32(extra_delay) + 1, calm_after }
+  var calm_packet_count = 0, last_saved_at = 0
+  outcome = run(market, faults, seed, (tick, event, _) => {
+    if event is :packet(:sent, _, _, _) and tick >= calm_after { calm_packet_count += 1 }
+    if event is :saved(_, _) { last_saved_at = tick }
+  })
+
+  expect outcome.placements == one_machine.solve(market)
+  expect calm_packet_count <= 5 * district_count * length
+  expect outcome.last_closed_at <= last_saved_at + last_saved_at / 4
+}
