@@ -166,6 +166,11 @@ can't change their list, and nobody can do so twice.
   node asks the others for theirs, and makes its offers final when they add up to 0. No coordinator
   or snapshot is needed. A district that never returns keeps the others waiting, even if it has no
   applicants or schools.
+- **A node that has waited long asks less often.** It retries every 2 × `--delay` + 3 ticks, and
+  repeats its notices each time. At first it asks for balances each time too. Then it pauses between
+  questions, for an eighth of the time since it started, until with N districts it asks on every Nth
+  retry. A restart or a new round begins that afresh. So a round may end about an eighth later than
+  it could, or much later if questions are still being lost.
 - **The second round is the same rules on other lists.** When a district's first offers are final,
   so are its schools' rosters, and those two are all that it needs for the second round's lists. Its
   machine then starts another node, with a journal of its own, and the first goes on answering. A
@@ -224,8 +229,9 @@ These tie the rounds together (src/rounds.stet and src/rounds_guarantees.stet):
 nodes that are down, and let nothing fail any more. Call it a *lap* when every node has retried and
 saved, and every packet that was on the network has arrived, in any order and with any other such
 steps among them. Then every district's first offers are final within 10 laps for each choice on the
-applicants' lists, and 10 more. After that, any second round ends within a limit that's worked out
-the same way. There, someone who changed their list counts as their new choices plus one.
+applicants' lists, one for each district, and 15 more. That allows for the pauses between questions.
+After that, any second round ends within a limit that's worked out the same way. There, someone who
+changed their list counts as their new choices plus one.
 
 Three things are proved outside the nodes:
 
@@ -250,6 +256,8 @@ its worst and on long chains of rejections.
 ### Only tested
 
 - **Replay.** The compiler also checks that the simulator uses no clock or outside randomness.
+- **Traffic:** that a long chain of rejections, in either round, costs a few packets for each
+  rejection and district, and that its end is soon noticed.
 - **Seeds and options:** that `run` and `sweep` pass them on to the simulator, and that each run of
   a sweep has its own seed.
 - **The simulator's faults:** that each happens as often as its option says, that packets take every

@@ -43,12 +43,12 @@ fn expect_nothing_pending(cluster: Cluster, best: Placement) {
   }
 }
 
-// Every node retries, and all that leads to is delivered.
+// Every node retries until it asks for balances, and all that leads to is delivered.
 fn Cluster.run_calm_period(edit self, market: Market) {
   var next = @sent_count
   for district in 0..@servers.size {
     if @servers[district].node is none { @start(district, market.districts[district]) }
-    @retry(district)
+    for _ in 0..=(@servers[district].node?.pause else 0) { @retry(district) }
     @commit(district)
   }
 

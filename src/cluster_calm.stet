@@ -59,7 +59,8 @@ pub spec fn all_are_running(cluster: Cluster) -> Bool {
   every server in cluster.servers { server.node is not none }
 }
 
-// Whatever had been done or sent still has been, apart from the packet that arrives.
+// Whatever had been done or sent still has been, apart from the packet that arrives. Only a node's
+// own retry changes its pause.
 spec fn loses_nothing(before: Cluster, after: Cluster, step: CalmStep) -> Bool {
   all_are_running(after)
     and after.market == before.market
@@ -69,6 +70,9 @@ spec fn loses_nothing(before: Cluster, after: Cluster, step: CalmStep) -> Bool {
     })
     and (every district: Size {
       not is_closed(before, district) or is_closed(after, district)
+    })
+    and (every district: Size {
+      step == :retry(district) or pause_at(after, district) == pause_at(before, district)
     })
     and (every envelope: Envelope {
       if is_in_outbox(before, envelope) {
@@ -112,7 +116,10 @@ spec fn has_asked_again(before: Cluster, after: Cluster, from: Size) -> Bool {
     }
   })
     and every to in 0..before.servers.size {
-      to == from or is_closed(before, from) or is_in_outbox(after, question_for(from, to))
+      to == from
+        or is_closed(before, from)
+        or is_in_outbox(after, question_for(from, to))
+        or pause_at(after, from) < pause_at(before, from)
     }
 }
 
@@ -166,6 +173,10 @@ spec fn is_closed(cluster: Cluster, district: Size) -> Bool {
 
 spec fn balance_at(cluster: Cluster, district: Size) -> Int {
   if node_at(cluster, district) is some(node) { node.ledger.balance } else { 0 }
+}
+
+spec fn pause_at(cluster: Cluster, district: Size) -> Int {
+  if node_at(cluster, district) is some(node) { node.pause } else { 0 }
 }
 
 spec fn has_received(cluster: Cluster, notice: Notice) -> Bool {

@@ -40,8 +40,13 @@ pub proof fn lap_goes_on(start: Cluster, before: Cluster, after: Cluster, rest: 
   }
 }
 
+pub proof fn stages_are_bounded(cluster: Cluster, stages: Int) {
+  require stages >= 2 * choice_count(cluster.market) + cluster.servers.size / 5 + 3
+  claim ends_within(cluster, stages)
+}
+
 pub proof fn no_stage_left_is_the_end(start: Cluster, now: Cluster) {
-  require stages_left(start) == 0, has_advanced(start, now, 0), all_are_running(now)
+  require ends_within(start, 0), has_advanced(start, now, 0), all_are_running(now)
   claim now.placement() is not none
 
   prove every district in 0..now.servers.size { now.final_offers(district) is not none } by {

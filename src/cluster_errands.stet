@@ -1,4 +1,4 @@
-// Why the round ends. Each errand is a few hops from done, no calm step sets it back, and every lap
+// Why the round ends. Each errand is some hops from done, no calm step sets it back, and every lap
 // has a step that takes it a hop further.
 part of cluster
 
@@ -18,7 +18,7 @@ spec fn is_under_way(cluster: Cluster, errand: Errand) -> Bool {
 }
 
 spec fn hops_left(cluster: Cluster, errand: Errand) -> Int {
-  claim 0 <= result <= 5
+  claim 0 <= result <= if errand is :ask(_, _) { 5 + cluster.servers.size } else { 5 }
 
   match errand {
     :tell(notice) => {
@@ -29,7 +29,9 @@ spec fn hops_left(cluster: Cluster, errand: Errand) -> Int {
     :ask(from, to) => {
       if knows(cluster, from, to) { return 0 }
       answer = distance(cluster, answer_from(cluster, to, from))
-      if answer < 3 { answer } else { 2 + distance(cluster, question_for(from, to)) }
+      if answer < 3 { return answer }
+      question = distance(cluster, question_for(from, to))
+      if question < 3 { 2 + question } else { 5 + pause_at(cluster, from) }
     }
     :close(district) => Int(not is_closed(cluster, district))
   }
@@ -80,15 +82,22 @@ spec fn is_on_course(start: Cluster, now: Cluster, errand: Errand, rest: [CalmSt
       or any step in rest { waits_for(now, errand, step) })
 }
 
-// The stages are each new notice, then hearing the last balances, and then closing.
-pub spec fn stages_left(cluster: Cluster) -> Int {
-  claim 0 <= result <= 2 * choice_count(cluster.market) + 2
-
+// The round has at most this many stages left, of five laps each. There's one for each new notice,
+// then enough to sit out a pause and hear the last balances, and then one for closing.
+pub spec fn ends_within(cluster: Cluster, stages: Int) -> Bool {
   count = cluster.servers.size
-  if every district in 0..count { is_closed(cluster, district) } { return 0 }
-  if every district in 0..count { may_close_now(cluster, district) } { return 1 }
-  if is_over(cluster.market, cluster.history) { return 2 }
-  2 + unused_count(cluster.market, cluster.history)
+  if every district in 0..count { is_closed(cluster, district) } { return true }
+  if is_over(cluster.market, cluster.history) {
+    return stages >= 1 and hears_all_within(cluster, 5 * (stages - 1))
+  }
+
+  stages >= unused_count(cluster.market, cluster.history) + count / 5 + 3
+}
+
+spec fn hears_all_within(cluster: Cluster, hops: Int) -> Bool {
+  every from in 0..cluster.servers.size {
+    every to in 0..cluster.servers.size { to == from or hops_left(cluster, :ask(from, to)) <= hops }
+  }
 }
 
 proof fn a_lap_serves_every_errand(cluster: Cluster, errand: Errand, steps: [CalmStep]) {
@@ -164,15 +173,17 @@ proof fn is_not_set_back(before: Cluster, after: Cluster, step: CalmStep, envelo
     or (step is :arrive(packet) and before.packets.get(packet) == envelope)
 }
 
-pub proof fn five_laps_finish_a_stage(start: Cluster, now: Cluster) {
-  require has_advanced(start, now, 5)
-  claim stages_left(now) <= max(0, stages_left(start) - 1)
+pub proof fn five_laps_finish_a_stage(start: Cluster, now: Cluster, stages: Int) {
+  require has_advanced(start, now, 5), ends_within(start, stages)
+  claim ends_within(now, stages - 1)
 
   (market, count) = (start.market, start.servers.size)
   total_never_rises(market, start.history, now.history, count)
   if is_over(market, start.history) {
     prove every from in 0..count {
-      every to in 0..count { to == from or knows(now, from, to) }
+      every to in 0..count {
+        to == from or hops_left(now, :ask(from, to)) <= max(0, hops_left(start, :ask(from, to)) - 5)
+      }
     } by {
       prove to == from or is_under_way(start, :ask(from, to))
     }

@@ -3,10 +3,14 @@
 // It saves each notice that it receives, and says nothing that rests on one until that's saved. It
 // repeats each notice of its own until it gets a receipt. It closes the round, which makes its
 // offers final, when the districts' balances add up to 0. Balances never rise, so a stale one can
-// only make it wait.
+// only make it wait. The longer it has waited, the less often it asks for them.
 import ./ledger { Ledger, count_overflowed }
 import ./market { ApplicantId, District, SchoolId }
 import ./notice { Notice }
+
+// A node's pause between questions grows by one for every so many retries. So a pause delays the
+// end of a round by at most an eighth of the time that it has taken.
+const retries_per_longer_pause = 8
 
 pub type Message =
   | notice(Notice)
@@ -26,8 +30,11 @@ pub type Node {
   outbox: List<Envelope> = [],
   pub readonly balances: List<Int?>,  // the lowest that each district has reported
   pub readonly is_closed: Bool,
+  retry_count: Int = 0,          // since the node started, until its pauses stop growing
+  pub readonly pause: Size = 0,  // how many retries will pass before one asks for balances
 }
   claim @ledger.district < @balances.size
+  claim 0 <= @retry_count < retries_per_longer_pause * @balances.size and @pause < @balances.size
   claim every notice in @unconfirmed { @ledger.has_issued(notice) }
   claim every envelope in @outbox { is_backed_by(envelope, @ledger) }
   claim every envelope in @outbox {
@@ -96,6 +103,7 @@ pub fn Node.receive(edit self, from: Size, message: Message) {
   proved require if message is :notice(notice) { @ledger.can_receive(notice) }
   claim never panics except [count_overflowed]
   claim @ledger.district == old @ledger.district and @is_closed == old @is_closed
+  claim @pause == old @pause
   claim every members: District {
     if (old @ledger).is_about(members) { @ledger.is_about(members) }
   }
@@ -155,9 +163,16 @@ pub fn Node.receive(edit self, from: Size, message: Message) {
   }
 }
 
-// Asks again for all that the node is waiting for. Call it after a start, and then on a timer.
+// Repeats the node's notices, and asks for balances unless it's pausing. Call it after a start, and
+// then on a timer.
 pub fn Node.retry(edit self) {
-  claim identical(self, Node { ..old self, outbox: @outbox })
+  claim identical(self, Node {
+    ..old self,
+    outbox: @outbox,
+    retry_count: @retry_count,
+    pause: @pause,
+  })
+
   claim every envelope: Envelope {
     if (old self).will_send(envelope) { @will_send(envelope) }
   }
@@ -173,7 +188,8 @@ pub fn Node.retry(edit self) {
     }
   }
 
-  claim @is_closed or every to in 0..@balances.size {
+  // And it either asks every other district for its balance, or gets one retry nearer to that.
+  claim @is_closed or @pause < old @pause or every to in 0..@balances.size {
     to == @ledger.district
       or @will_send(Envelope { from: @ledger.district, to, message: :question })
   }
@@ -184,6 +200,15 @@ pub fn Node.retry(edit self) {
     @outbox.push(Envelope { from, to: notice.recipient(), message: :notice(notice) })
   }
 
+  // The pauses grow until they leave less than one question for each retry, on average.
+  longest_pause = @balances.size - 1
+  if @retry_count / retries_per_longer_pause < longest_pause { @retry_count += 1 }
+  if @pause > 0 {
+    @pause -= 1
+    return
+  }
+
+  @pause = @retry_count / retries_per_longer_pause
   for to in 0..@balances.size {
     if to != from { @outbox.push(Envelope { from, to, message: :question }) }
   }
@@ -193,6 +218,7 @@ pub fn Node.retry(edit self) {
 // out.
 pub fn Node.commit(edit self, edit journal: Journal) -> List<Envelope> {
   claim journal.notices == old journal.notices + old @unsaved and @unsaved.is_empty()
+  claim @pause == old @pause
   claim identical(@ledger, old @ledger)
     and every envelope in result { is_backed_by(envelope, @ledger) }
   claim @balances == (old @balances).with_item_at(@ledger.district, @ledger.balance)

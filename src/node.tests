@@ -42,6 +42,22 @@ test "a notice is repeated until its receipt comes" {
   expect node.retries(edit journal) == [(south, :question)]
 }
 
+test "a node asks for balances less and less often, but never puts off a notice" {
+  members = market_file.parse(two_districts).districts[north]
+  var journal = Journal {}, node = Node.start(north, members, 4, journal), asked_at = List<Int>()
+  for retry in 1..=45 {
+    sent = node.retries(edit journal)
+    expect sent[0] == (north, :notice(application(ann, oak)))
+    if sent.size > 1 {
+      expect sent[1..] == [(1, :question), (2, :question), (3, :question)]
+      asked_at.push(retry)
+    }
+  }
+
+  // With four districts, it ends up asking on every fourth retry.
+  expect asked_at == [1, 2, 3, 4, 5, 6, 7, 8, 10, 12, 14, 16, 19, 22, 25, 29, 33, 37, 41, 45]
+}
+
 test "a repeated notice is saved once, and gets a receipt each time" {
   var journal = Journal {}, node = start_north(journal)
   for _ in 0..2 {

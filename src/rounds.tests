@@ -17,12 +17,13 @@ pub fn expect_safe(rounds: Rounds, best: Placements) {
   }
 }
 
-// Every machine retries, and all that leads to in this round is delivered.
+// Every machine retries until it asks for this round's balances, and all that leads to in this
+// round is delivered.
 fn Rounds.run_calm_period(edit self, round: Round) {
   var next = @sent_count(round)
   for district in 0..@market.districts.size {
     if not @is_running(:first, district) { @start(district) }
-    @retry(district)
+    for _ in 0..=(@cluster(round)?.servers[district].node?.pause else 0) { @retry(district) }
     @commit(district)
   }
 
@@ -166,7 +167,7 @@ test "laps can be found after any failures, and they end each round" (seed: u32,
   for _ in 0..rounds.last_round().number {
     // Five applicants have at most 15 choices, in either round.
     var rehearsal = copy rounds, laps = List<List<Step>>()
-    for _ in 0..10 * 15 + 10 {
+    for _ in 0..10 * 15 + drawn.districts.size + 15 {
       lap = rehearsal.random_lap(edit rng)
       for step in lap { rehearsal.take_step(step) }
       laps.push(lap)

@@ -29,31 +29,39 @@ pub fn Rounds.run_laps(edit self, laps: [List<Step>]) -> Size {
   claim terminates
   claim all_are_running(@first)
   claim result == laps.size or (result < laps.size and not @is_lap(laps[result]))
-  claim if result >= 10 * choice_count(@market) + 10 { @first.placement() is not none }
-  claim if result >= 10 * second_choice_count(@market) + 10
+  claim if result >= 10 * choice_count(@market) + @market.districts.size + 15 {
+    @first.placement() is not none
+  }
+
+  claim if result >= 10 * second_choice_count(@market) + @market.districts.size + 15
       and (old @first).placement() is not none {
     @placements() is not none
   }
 
-  // Every five laps finish the errands that were under way before them, which is one stage.
+  // Every five laps finish each errand that was under way, or take it five hops. That's one stage.
   spec round = open_round(self)
   spec var mark = view(self, round)
+  spec stages = 2 * most_choices(@market, round) + @market.districts.size / 5 + 3
   proof market_bounds_the_choices(self)
+  proof stages_are_bounded(mark, stages)
   proof if @first.placement() is not none { last_round_is_open(self) }
 
   for at, lap in laps {
     invariant can_go_ahead(self, round) and has_advanced(mark, view(self, round), at % 5)
-    invariant stages_left(mark) <= max(0, 2 * most_choices(@market, round) + 2 - at / 5)
+    invariant ends_within(mark, stages - at / 5)
     invariant @market == old @market and is_later(old @first, @first)
 
-    proof round_ends(mark, self, round)
+    proof round_ends(mark, self, round, stages - at / 5)
     if not @is_lap(lap) { return at }
     @run_lap(lap, proof_only(round))
-    proof if at % 5 == 4 { five_laps_finish_a_stage(mark, view(self, round)) }
+    proof if at % 5 == 4 {
+      five_laps_finish_a_stage(mark, view(self, round), stages - at / 5)
+    }
+
     spec mark = if at % 5 == 4 { view(self, round) } else { mark }
   }
 
-  proof round_ends(mark, self, round)
+  proof round_ends(mark, self, round, stages - laps.size / 5)
   laps.size
 }
 
@@ -185,12 +193,11 @@ proof fn last_round_is_open(rounds: Rounds) {
 }
 
 // `mark` is an earlier state of this round.
-proof fn round_ends(mark: Cluster, rounds: Rounds, round: Round) {
+proof fn round_ends(mark: Cluster, rounds: Rounds, round: Round, stages_left: Int) {
   require can_go_ahead(rounds, round), has_advanced(mark, view(rounds, round), 0)
-  claim if stages_left(mark) == 0 { rounds.first.placement() is not none }
-  claim if stages_left(mark) == 0 and round == rounds.last_round() {
-    rounds.placements() is not none
-  }
+  require ends_within(mark, stages_left)
+  claim if stages_left <= 0 { rounds.first.placement() is not none }
+  claim if stages_left <= 0 and round == rounds.last_round() { rounds.placements() is not none }
 
-  if stages_left(mark) == 0 { no_stage_left_is_the_end(mark, view(rounds, round)) }
+  if stages_left <= 0 { no_stage_left_is_the_end(mark, view(rounds, round)) }
 }

@@ -101,9 +101,10 @@ fn Faults.retry_period(self) -> Int { 2 * @delay + 3 }
 fn Faults.longest_absence(self) -> Int { 4 * @retry_period() }
 
 // A round that's still open at this tick is stuck. Once all is calm and every node is back, each
-// retry period gets at least one new notice saved, and a choice leads to at most two notices. The
-// second round may not get anywhere before the first has ended, so its time is added on. A
-// changed list may gain a first offer to fall back on.
+// retry period gets at least one new notice saved, and a choice leads to at most two notices. Then
+// a node may pause for up to a period for each district before it asks for balances. The second
+// round may not get anywhere before the first has ended, so its time is added on. A changed list
+// may gain a first offer to fall back on.
 fn Faults.deadline(self, market: Market) -> Int {
   var periods = periods_needed(market, applicant => applicant.choices.order.size)
   if market.has_second_round {
@@ -117,7 +118,7 @@ fn Faults.deadline(self, market: Market) -> Int {
 }
 
 fn periods_needed(market: Market, list_size: fn(Applicant) -> Int) -> Int {
-  2 * market.districts.sum(members => members.applicants.sum(list_size)) + 4
+  2 * market.districts.sum(members => members.applicants.sum(list_size)) + market.districts.size + 4
 }
 
 fn comes_first(a: Appointment, b: Appointment) -> Bool { (a.time, a.order) < (b.time, b.order) }

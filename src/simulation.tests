@@ -301,6 +301,13 @@ test "the deadline waits for nodes that are still down when the calm begins" {
   }
 }
 
+test "the deadline waits for nodes that begin their longest pause just before the calm" {
+  market = samples.long_list_market(each("applicant ann:", "late ann:"), 0, 16)
+  period = Faults {}.retry_period()
+  faults = Faults { loss: 100, crash: 0, calm_after: u32(period * each(128..144)) }
+  expect run(market, faults, 1, (_, _, _) => {}).placements == one_machine.solve(market)
+}
+
 // It mustn't cost a few for each pair of districts, whatever those packets say. Nor may the nodes
 // save packets by being slow to notice the end.
 test "each rejection in a long chain costs a few packets a district, and the end is soon noticed" (
