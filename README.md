@@ -35,9 +35,28 @@ The same market, options and seed always replay the same run, so any run can be 
 | `--delay N` | 5 | The most ticks that a packet takes. Each has its own delay, which reorders them |
 | `--calm-after N` | 500 | The tick at which losses, repeats and crashes stop |
 
-A run goes on until the network is silent, even after every offer is final. With `--repeat 100`
-that's not before `--calm-after`, and the time grows with its square: six applicants take a minute
-at 100,000.
+**Some options make a large run long, and without `--trace` nothing is printed meanwhile.** `sweep`
+prints a line only as each run ends.
+
+- **A later `--calm-after`,** above all with a high `--crash` or `--loss`. A restarted node sends its
+  notices all over again, so a large round may get almost nowhere until the calm. A short `--delay`
+  fits more retries into those ticks.
+- **A high `--repeat`.** A repeat can itself be repeated, so at 95 a packet arrives about 20 times.
+  A run goes on until the network is silent, even after every offer is final. With `--repeat 100`
+  that's not before `--calm-after`, and the time grows with its square: six applicants take about 3
+  minutes at 100,000.
+
+These rough times are for the first market in test/large.sh, with 20,000 applicants in 10 districts:
+
+| Options | `run` |
+|-|-|
+| none, or `--crash 20` | 2 s |
+| `--calm-after 10000` | 20 s |
+| `--crash 20 --calm-after 10000` | 45 s |
+| `--crash 20 --calm-after 10000 --delay 1` | 110 s |
+| `--repeat 95` | 40 s |
+| `--repeat 95 --calm-after 1000` | 160 s |
+| `--repeat 95 --calm-after 3000` | stopped after 400 s |
 
 The exit code is 1 if a round gets stuck or differs from one machine's, which would be a bug, 2 for
 a bad option or market, and 3 if a command's standard output was lost, or 141 if its reader left.
@@ -182,10 +201,27 @@ can happen to one round's nodes, src/rounds.stet puts both rounds on the same ma
 src/simulation.stet chooses what happens. The other cluster_ and rounds_ files, and the modules that
 say "Only claims use this module", are the proofs.
 
-A round of 200,000 applicants, 200 schools and 10 districts takes 8 to 15 seconds and 600 MB with
-the default faults. With a second round, it takes about twice as long and 1 GB. Every node asks
-every other for its balance, so traffic also grows with the square of the number of districts: 1,000
-of them take about 40 seconds.
+### Time and traffic
+
+In a large market with few districts, nearly all packets are notices and their receipts. The rest
+are about balances. While the nodes are newly started, as they keep being until the crashes stop,
+each asks every other on most retries, so that traffic grows with the square of the number of
+districts. As a round goes on, it thins out to about one question and answer a node on each retry.
+
+That matters when there are just too few seats, since one chain of rejections can then run for
+hundreds of thousands of ticks. These runs have the default options. Their times varied by a factor
+of two on a busy machine.
+
+| Applicants | Districts | Seats | `run` | Packets | Final by tick |
+|-|-|-|-|-|-|
+| 20,000 | 100 | 20,000 | 2 s | 1.7 million | 2,743 |
+| 20,001 | 10 | 20,000 | 2 s | 1.4 million | 313,677 |
+| 20,001 | 100 | 20,000 | 4 s | 6.5 million | 297,101 |
+| 20,000 | 1,000 | 25,000 | 75 s | 50 million | 585 |
+| 200,000 | 10 | 180,000 | 35 s, in 630 MB | 18 million | 998 |
+| 200,000, in two rounds | 10 | 180,000 | 45 s, in 940 MB | 22 million | 1,298 |
+
+In the first three, each applicant lists 30 of 200 schools. In the others, they list up to 8.
 
 ## What's proved, and what's tested
 
@@ -264,7 +300,7 @@ its worst and on long chains of rejections.
   time up to `--delay`, and that the trace and the counts match what happened.
 - **`solve`,** which is compared with a search of every placement in small markets, and with the
   nodes on drawn markets of up to 12 districts, in both rounds. The scripts in test/ run 20,000
-  applicants, and 100 districts.
+  applicants, and 200 districts.
 - **That an empty list is as good as absence:** that the first round matches that of a file with the
   late applicants taken out.
 - **That falling back on a first offer** alters the result only in a market where someone would
