@@ -1,18 +1,12 @@
 # Notes
 
 ## Open questions about the spec
-- **Should a family lose its first offer by leaving it off a changed list?** The ticket for `change`
-  says that the new list takes the old one's place and says which schools they want. Taken alone,
-  that leaves them with no seat if none of those schools has room, which breaks rule 7. The ticket
-  doesn't name that rule, so we keep it: a first offer that's left off counts as the new list's last
-  choice. That only affects a market in which someone would otherwise go from a seat to none. The
-  cost is that they keep a seat that they may not want, and that someone else could have had. Only
-  `withdraw` gives one up.
+None.
 
 ## Rules that must always hold
 The first six apply to each round. A market with a `late`, `withdraw` or `change` line has a second
 round. In that round, a changed list takes the old one's place, with the first offer at its end if
-it was left off.
+it was left off, even if another child then has no seat. Only `withdraw` gives up a seat.
 
 1. **We get the result that one machine would compute.** The final placement is stable, and no
    stable placement gives any applicant a school that they like better.
@@ -22,7 +16,8 @@ it was left off.
    second round, a first offer is a guarantee to fall back on, and doesn't count as another seat.
 4. **No school is overfilled,** not even tentatively.
 5. **The round ends.** Once failures subside, every district makes its offers final.
-6. **A run can be replayed.** The same market, options and seed give the same run.
+6. **A run can be replayed.** The same market, options and seed give the same run. It needn't match
+   an earlier version's.
 7. **Nobody who stays ends with less than their first offer.** They keep that seat, or get one that
    they ranked higher. For someone who changed their list, that means higher on the new one.
 8. **Nothing from the second round changes anyone's first offer.** The first round places everyone
@@ -30,10 +25,12 @@ it was left off.
 9. **A node knows only its own** applicants, schools, withdrawals and changed lists, and whether
    there's a second round. It starts that once its own first offers are final, whatever the others
    are doing.
+10. **No market is accepted in silence from a file that stops partway through a line.**
 
 ## Other rules that a user would notice
 - No two districts, no two schools and no two applicants share a name, even across districts. A list
   may not name anyone twice, or anyone who isn't in the file.
+- A file that holds only a byte-order mark isn't empty, so it gets the warning about a cut file.
 - A school may have no seats, a list may be empty, and so may a district or the whole market.
 - A district may withdraw all of its applicants, and a market may have only late ones.
 - A changed list may be empty, or the same as the old one. There's still a second round.
