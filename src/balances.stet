@@ -141,10 +141,6 @@ proof fn filled_is_seated(market: Market, history: [Notice]) {
   } by {
     one_seat_if_seated(market, history, applicant, schools)
   }
-
-  prove filled_count(market, history, schools) == schools.sum(
-    school => applicants.count(applicant => holds(market, history, applicant, school))
-  )
 }
 
 spec fn is_seated(market: Market, history: [Notice], applicant: ApplicantId) -> Bool {

@@ -180,6 +180,7 @@ pub proof fn five_laps_finish_a_stage(start: Cluster, now: Cluster, stages: Int)
   (market, count) = (start.market, start.servers.size)
   total_never_rises(market, start.history, now.history, count)
   if is_over(market, start.history) {
+    // Each question gets five hops nearer its answer. A retry spent pausing counts as a hop.
     prove every from in 0..count {
       every to in 0..count {
         to == from or hops_left(now, :ask(from, to)) <= max(0, hops_left(start, :ask(from, to)) - 5)
