@@ -271,9 +271,9 @@ changed their list counts as their new choices plus one.
 
 Three things are proved outside the nodes:
 
-- Loading a market prints one message on standard error if its file stops partway through a line,
-  and otherwise none. No command reads a file in any other way. The message's words and line number
-  are only tested.
+- When a market is accepted, loading it prints one message on standard error if its file stops
+  partway through a line, and otherwise none. No command reads a file in any other way. The
+  message's words and line number are only tested, and so is that a refused file gets no warning.
 - Everyone on a list in a market exists, even if the market was read from a file.
 - `run` and `sweep` only exit with 0, or say "the same as on one machine", if each round ended with
   the placement that `solve` gives for that market. That's because they check it on every run.
