@@ -1,17 +1,19 @@
 // Small markets that show the matching rules, with the lines that the command has to print.
-import server/scenarios { run_command }
+import server/scenarios { CommandResult, run_command }
 import ./main { with_tool }
 
 const changed_lists: Str = embed "../examples/changed_lists.txt"
 
-// Both `solve` and `run` have to print these lines.
+// Both `solve` and `run` have to print these lines, and no warning. A text in triple quotes lacks
+// its last line ending, so this adds one to the market and to the lines.
 fn expect_placements(text: Str, options: Str, lines: Str) {
   with_tool(() => {
-    scenarios.write_file("market.txt", text)
-    for command in ["solve market.txt", "run market.txt {options}"] {
-      result = run_command(command)
-      expect result.exit_code == 0 and result.stdout == "{lines}\n"
-    }
+    scenarios.write_file("market.txt", "{text}\n")
+    expect run_command("solve market.txt") == CommandResult { stdout: "{lines}\n" }
+
+    result = run_command("run market.txt {options}")
+    expect result.exit_code == 0 and result.stdout == "{lines}\n"
+    expect result.stderr.lines() is [summary] and summary.contains("the same as on one machine")
   })
 }
 
