@@ -111,6 +111,21 @@ test "a bad change is refused, with its line's number" with scenarios {
   expect_refusal(text, problem)
 }
 
+test "a file with several mistakes is refused for just one" with scenarios {
+  (text, problem) = each(
+    (
+      "district north\nchange ann: elm\nschool oak 1: ann bo\napplicant ann: oak\nwithdraw cy\n",
+      "2: no school is named elm",
+    ),
+    (
+      "district north\nwithdraw cy\nschool oak 1: ann\napplicant ann: oak\ndistrict south\nlate ann: oak\n",
+      "6: another applicant is already named ann",
+    ),
+  )
+
+  expect_refusal(text, problem)
+}
+
 // Files that are cut short.
 
 test "a file whose last line has no line ending is read as it stands, with a warning"

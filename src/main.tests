@@ -84,6 +84,16 @@ test "run and solve name the right school for each applicant of any market" (see
   })
 }
 
+test "an empty market is final at once" with scenarios {
+  with_tool(() => {
+    scenarios.write_file("empty", "")
+    expect run_command("run empty") == CommandResult {
+      stderr: "seed 1: final by tick 0, and the same as on one machine "
+        + "(packets 0, lost 0, repeated 0, crashes 0)\n",
+    }
+  })
+}
+
 // The nodes never produce these outcomes, so they're made by hand.
 test "a wrong placement or a stuck round is reported with its seed" {
   right = Placements { first: [[none]], second: none }
@@ -193,6 +203,41 @@ test "a trace follows each district through both rounds, and the summary waits f
     last = lines.last_where(line => line.contains("offers final")) else panic("there are six")
     expect result.stderr.starts_with("seed 1: final by tick {last[..5].trim()}, and the same as ")
     expect run_command("sweep second_round --crash 20 --runs 1").stdout == result.stderr
+  })
+}
+
+test "a calm run of two rounds has just this trace and summary, whatever its seed" with scenarios {
+  text = "district north\nschool oak 1: gil ann\napplicant ann: oak\nwithdraw ann\nlate gil: oak\n"
+  trace = """
+        0 north starts
+        1 #0 sent north > north: [round 1] ann applies to oak
+        2 #0 delivered north > north: [round 1] ann applies to oak
+        3 north saves 1 notice
+        3 north makes its offers final
+        3 #1 sent north > north: [round 1] receipt for (ann applies to oak)
+        4 #2 sent north > north: [round 2] gil applies to oak
+        4 #1 delivered north > north: [round 1] receipt for (ann applies to oak)
+        5 #2 delivered north > north: [round 2] gil applies to oak
+        5 north saves 1 notice
+        5 north makes its second offers final
+        5 #3 sent north > north: [round 2] gil applies to oak
+        5 #4 sent north > north: [round 2] receipt for (gil applies to oak)
+        6 #3 delivered north > north: [round 2] gil applies to oak
+        6 #4 delivered north > north: [round 2] receipt for (gil applies to oak)
+        7 #5 sent north > north: [round 2] receipt for (gil applies to oak)
+        8 #5 delivered north > north: [round 2] receipt for (gil applies to oak)
+    ann: oak -> has withdrawn
+    gil: applied late -> oak
+
+    """
+  summary = "final by tick 5, and the same as on one machine "
+    + "(packets 6, lost 0, repeated 0, crashes 0)\n"
+  with_tool(() => {
+    scenarios.write_file("market.txt", text)
+    expect run_command("run market.txt --trace --delay 1 --calm-after 0")
+      == CommandResult { stdout: trace, stderr: "seed 1: {summary}" }
+    expect run_command("sweep market.txt --runs 2 --delay 1 --calm-after 0")
+      == CommandResult { stdout: "seed 1: {summary}seed 2: {summary}" }
   })
 }
 

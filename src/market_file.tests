@@ -185,3 +185,18 @@ test problem_with_change {
   "change ann: elm"                       => "3: no school is named elm"
   "change bo: oak oak\napplicant bo:"     => "3: the same school is ranked twice"
 }
+
+// A line that can't be read comes first, then a name that's reused, and then the rest from the top.
+test problem_after_ann {
+  "late ann:\nwithdraw"                        => "4: expected `withdraw NAME`"
+  "late gil: elm\nlate ann:"                   => "4: another applicant is already named ann"
+  "late gil: elm\nwithdraw bo"                 => "3: no school is named elm"
+  "withdraw bo\nlate gil: elm"                 => "3: no applicant is named bo"
+  "late gil: elm\nchange ann: ash"             => "3: no school is named elm"
+  "change ann: ash\nlate gil: elm"             => "3: no school is named ash"
+  "applicant bo:\nwithdraw cy\nchange bo: ash" => "4: no applicant is named cy"
+  "change bo: ash"                             => "3: no applicant is named bo"
+  "change ann: ash\nchange ann:"               => "3: no school is named ash"
+  "change ann:\nchange ann: ash"               => "4: ann has already changed their list, on line 3"
+  "change ann: ash\ndistrict s\nwithdraw ann"  => "3: ann withdraws on line 5, and so can't change their list"
+}

@@ -17,6 +17,37 @@ fn expect_placements(text: Str, options: Str, lines: Str) {
   })
 }
 
+// One round.
+
+test "of several stable placements, applicants get their best, with every fault at its worst"
+    with scenarios {
+  text = """
+    district north
+    school oak 1: bo cy ann
+    applicant ann: oak elm ash
+    district south
+    school elm 1: cy ann bo
+    applicant bo: elm ash oak
+    district west
+    school ash 1: ann bo cy
+    applicant cy: ash oak elm
+    district east
+    """
+  lines = """
+    ann: oak
+    bo: elm
+    cy: ash
+    """
+  expect_placements(text, "--seed 5 --loss 100 --repeat 100 --crash 100 --calm-after 200", lines)
+}
+
+test "a name can be used for each kind of thing, or be a keyword, in a file from Windows"
+    with scenarios {
+  text = "\u{feff}district oak\r\nschool oak 2: oak late\r\nschool ps 0: late\r\n"
+    + "school elm 1: late\r\napplicant oak: elm oak\r\napplicant late : ps#2 elm\r"
+  expect_placements(text, "", "oak: oak\nlate: no seat")
+}
+
 // Withdrawals and late applicants.
 
 test "a freed seat starts a chain of moves across districts" with scenarios {
