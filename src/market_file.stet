@@ -23,19 +23,40 @@ type Heading =
   | withdraw(Name)
   | change(Name)
 
-// One line of the file. `ranked` has the names after its colon.
-data Line { number: Int, heading: Heading, ranked: List<Text> }
+// One line of the file. `ranked` is what follows its colon.
+data Line { number: Int, heading: Heading, ranked: Str }
+
+// A school or an applicant, and the line that introduces them.
+data Member<Id> { id: Id, line: read Line }
 
 data Directory {
   districts: Set<Text> = Set(),
-  applicants: Map<Text, ApplicantId> = Map(),
-  schools: Map<Text, SchoolId> = Map(),
-  late: Set<Text> = Set(),
-  withdrawals: Map<Text, Int> = Map(),  // the number of the first line that withdraws each name
-  changes: Map<Text, Int> = Map(),      // and of the first that changes their list
+  applicants: Map<Text, Member<ApplicantId>> = Map(),
+  schools: Map<Text, Member<SchoolId>> = Map(),
 }
 
+// A request is a `withdraw` or a `change` line. This has the first of each for a name, unchecked.
+data Requests {
+  withdrawals: Map<Text, Int> = Map(),  // each line's number
+  changes: Map<Text, Change> = Map(),
+}
+
+data Change { line_number: Int, list: NewList }
+
+// A bad list isn't refused until its own line is checked, since another mistake may be above it.
+type NewList = valid(Frozen<Ranking<SchoolId>>) | invalid(InvalidLine)
+
+// Each pass goes down the whole file, so their order decides which of several mistakes is reported.
 pub fn parse(text: Str) -> Market {
+  lines = parse_lines(text)
+
+  // A list may name someone further down the file, and a request may be below its applicant.
+  directory = assign_ids(lines)
+  requests = collect_requests(lines, directory)
+  Market(build_districts(lines, directory, requests))
+}
+
+fn parse_lines(text: Str) -> List<Line> {
   var lines = List<Line>()
   for index, line in text.trim_prefix(byte_order_mark).lines() {
     refuse_line_breaks(index + 1, line)
@@ -43,54 +64,7 @@ pub fn parse(text: Str) -> Market {
     if not content.is_blank() { lines.push(parse_line(index + 1, content)) }
   }
 
-  // A ranking may name someone further down the file, so everyone gets an id first.
-  directory = assign_ids(lines)
-  var districts = List<District>(), new_lists = Map<ApplicantId, Ranking<SchoolId>>()
-  for at, line in lines {
-    invariant districts.size == headcounts(lines[..at]).size
-    invariant every i, count in headcounts(lines[..at]) {
-      districts[i].applicants.size == count.applicants
-        and districts[i].schools.size == count.schools
-    }
-
-    invariant every district in districts { names_only_members_of(district, lines) }
-    invariant every applicant, list in new_lists {
-      has_applicant(lines, applicant) and every id in list.order { has_school(lines, id) }
-    }
-
-    match line.heading {
-      :district(name) => districts.push(District { name, applicants: [], schools: [] })
-      :school(name, seats) => {
-        ranking = line.ranking(directory.applicants, "applicant")
-        districts[districts.size - 1].schools.push(School { name, seats, ranking })
-      }
-      :applicant(name, _) => {
-        choices = line.ranking(directory.schools, "school")
-        attendance = directory.attendance_of(name)
-        districts[districts.size - 1].applicants.push(Applicant { name, choices, attendance })
-      }
-      :withdraw(name) => directory.check_withdrawal(line.number, name, districts.size - 1)
-      :change(name) => {
-        id = directory.check_change(line.number, name, districts.size - 1)
-        new_lists[id] = line.ranking(directory.schools, "school")
-      }
-    }
-  }
-
-  // These come last, since a change may be above its applicant.
-  for id, list in new_lists {
-    invariant districts.size == headcounts(lines).size
-    invariant every i, count in headcounts(lines) {
-      districts[i].applicants.size == count.applicants
-        and districts[i].schools.size == count.schools
-    }
-
-    invariant every district in districts { names_only_members_of(district, lines) }
-
-    districts[id.district].applicants[id.number].new_choices = Frozen.of(list)
-  }
-
-  Market(districts)
+  lines
 }
 
 // Some editors start a new line at these characters and others don't, so there's no telling whether
@@ -127,7 +101,7 @@ fn parse_line(number: Int, content: Str) -> Line {
     )
   }
 
-  Line { number, heading, ranked: (after else "").words().map(name => copy name) }
+  Line { number, heading, ranked: after else "" }
 }
 
 fn parse_name(line_number: Int, word: Str) -> Name {
@@ -144,10 +118,7 @@ fn parse_seats(line_number: Int, word: Str) -> Size {
 }
 
 fn assign_ids(lines: [Line]) -> Directory {
-  claim if succeeds {
-    (every _, id in result.applicants { has_applicant(lines, id) })
-      and every _, id in result.schools { has_school(lines, id) }
-  }
+  claim if succeeds { is_directory_of(result, lines) }
 
   var directory = Directory {}, applicant_count: Size = 0, school_count: Size = 0
   for at, line in lines {
@@ -156,8 +127,7 @@ fn assign_ids(lines: [Line]) -> Directory {
       applicant_count == count.applicants and school_count == count.schools
     }
 
-    invariant every _, id in directory.applicants { has_applicant(lines[..at], id) }
-    invariant every _, id in directory.schools { has_school(lines[..at], id) }
+    invariant is_directory_of(directory, lines[..at])
 
     if line.heading is not :district(_) and directory.districts.is_empty() {
       fail invalid(line.number, "a `district` line has to come first")
@@ -170,58 +140,123 @@ fn assign_ids(lines: [Line]) -> Directory {
       }
       :school(name, _) => {
         id = SchoolId { district: directory.districts.size - 1, number: school_count }
-        if directory.schools.put(name, id) is not none { fail line.repeats("school", name) }
+        if directory.schools.put(name, Member { id, line }) is not none {
+          fail line.repeats("school", name)
+        }
+
         school_count += 1
       }
-      :applicant(name, is_late) => {
+      :applicant(name, _) => {
         id = ApplicantId { district: directory.districts.size - 1, number: applicant_count }
-        if directory.applicants.put(name, id) is not none { fail line.repeats("applicant", name) }
-        if is_late { directory.late.add(name) }
+        if directory.applicants.put(name, Member { id, line }) is not none {
+          fail line.repeats("applicant", name)
+        }
+
         applicant_count += 1
       }
-      :withdraw(name) => if not directory.withdrawals.has(name) {
-        directory.withdrawals[name] = line.number
-      }
-      :change(name) => if not directory.changes.has(name) { directory.changes[name] = line.number }
+      :withdraw(_) | :change(_) => {}
     }
   }
 
   directory
 }
 
-fn Directory.attendance_of(self, name: Str) -> Attendance {
-  if @late.has(name) { :late } else if @withdrawals.has(name) { :withdraws } else { :stays }
+fn collect_requests(lines: [Line], directory: Directory) -> Requests {
+  proved require is_directory_of(directory, lines)
+  claim asks_only_for_schools_of(result, lines)
+
+  var requests = Requests {}
+  for line in lines {
+    match line.heading {
+      :withdraw(name) if not requests.withdrawals.has(name) =>
+        requests.withdrawals[name] = line.number
+      :change(name) if not requests.changes.has(name) => requests.changes[name] = Change {
+        line_number: line.number,
+        list: line.new_list(directory),
+      }
+      else => {}
+    }
+  }
+
+  requests
 }
 
-// Finds one of this district's first-round applicants, for a line that has them do `action`.
-fn Directory.own_applicant(
-  self,
-  line_number: Int,
-  name: Str,
-  district: Int,
-  action: Str,
-) -> ApplicantId {
-  id = @applicants.get(name) else fail invalid(line_number, "no applicant is named {name}")
-  if @late.has(name) {
+fn Line.new_list(self, directory: Directory) -> NewList {
+  list = @ranking(directory.schools, "school") catch problem { return :invalid(problem) }
+  :valid(Frozen.of(list))
+}
+
+// Refuses the first line that has a bad list, withdrawal or change.
+fn build_districts(lines: [Line], directory: Directory, requests: Requests) -> List<District> {
+  proved require is_directory_of(directory, lines), asks_only_for_schools_of(requests, lines)
+  claim if succeeds {
+    every district in result { district.ranks_only_members_of(result) }
+  }
+
+  var districts = List<District>()
+  for at, line in lines {
+    invariant districts.size == headcounts(lines[..at]).size
+    invariant every i, count in headcounts(lines[..at]) {
+      districts[i].applicants.size == count.applicants
+        and districts[i].schools.size == count.schools
+    }
+
+    invariant every district in districts { names_only_members_of(district, lines) }
+
+    current = districts.size - 1
+    match line.heading {
+      :district(name) => districts.push(District { name, applicants: [], schools: [] })
+      :school(name, seats) => {
+        ranking = line.ranking(directory.applicants, "applicant")
+        districts[current].schools.push(School { name, seats, ranking })
+      }
+      :applicant(name, is_late) => districts[current].applicants.push(Applicant {
+        name,
+        choices: line.ranking(directory.schools, "school"),
+        attendance: if is_late { :late } else { requests.attendance_of(name) },
+        new_choices: requests.new_choices_of(name),
+      })
+      :withdraw(name) => {
+        directory.check_own_applicant(line.number, name, current, "withdraw")
+        requests.check_withdrawal(line.number, name)
+      }
+      :change(name) => {
+        directory.check_own_applicant(line.number, name, current, "change their list")
+        requests.check_change(line.number, name)
+      }
+    }
+  }
+
+  districts
+}
+
+fn Requests.attendance_of(self, name: Str) -> Attendance {
+  if @withdrawals.has(name) { :withdraws } else { :stays }
+}
+
+fn Requests.new_choices_of(self, name: Str) -> Frozen<Ranking<SchoolId>>? {
+  if @changes.get(name)?.list is some(:valid(list)) { list } else { none }
+}
+
+// Only one of this district's first-round applicants may do `action`.
+fn Directory.check_own_applicant(self, line_number: Int, name: Str, district: Int, action: Str) {
+  applicant = @applicants.get(name) else fail invalid(line_number, "no applicant is named {name}")
+  if applicant.line.heading is :applicant(_, is_late) and is_late {
     fail invalid(line_number, "{name} applies late, and so can't {action}")
   }
 
-  if id.district != district {
+  if applicant.id.district != district {
     fail invalid(line_number, "{name} belongs to another district")
   }
-
-  id
 }
 
-fn Directory.check_withdrawal(self, line_number: Int, name: Str, district: Int) {
-  _ = @own_applicant(line_number, name, district, "withdraw")
+fn Requests.check_withdrawal(self, line_number: Int, name: Str) {
   if @withdrawals[name] != line_number {
     fail invalid(line_number, "{name} has already withdrawn, on line {@withdrawals[name]}")
   }
 }
 
-fn Directory.check_change(self, line_number: Int, name: Str, district: Int) -> ApplicantId {
-  id = @own_applicant(line_number, name, district, "change their list")
+fn Requests.check_change(self, line_number: Int, name: Str) {
   if @withdrawals.get(name) is some(withdrawal) {
     fail invalid(
       line_number,
@@ -229,23 +264,24 @@ fn Directory.check_change(self, line_number: Int, name: Str, district: Int) -> A
     )
   }
 
-  if @changes[name] != line_number {
-    fail invalid(line_number, "{name} has already changed their list, on line {@changes[name]}")
+  first = @changes[name]
+  if first.line_number != line_number {
+    fail invalid(line_number, "{name} has already changed their list, on line {first.line_number}")
   }
 
-  id
+  if first.list is :invalid(problem) { fail problem }
 }
 
-fn Line.ranking<Id: Key + Copy>(self, ids: Map<Text, Id>, kind: Str) -> Ranking<Id> {
+fn Line.ranking<Id: Key + Copy>(self, members: Map<Text, Member<Id>>, kind: Str) -> Ranking<Id> {
   claim if succeeds {
     every id in result.order {
-      any _, known in ids { known == id }
+      any _, member in members { member.id == id }
     }
   }
 
   var order = List<Id>()
-  for name in @ranked {
-    order.push(ids.get(name) else fail invalid(@number, "no {kind} is named {name}"))
+  for name in @ranked.words() {
+    order.push(members.get(name)?.id else fail invalid(@number, "no {kind} is named {name}"))
   }
 
   Ranking.of(order) else fail invalid(@number, "the same {kind} is ranked twice")
@@ -256,6 +292,8 @@ fn Line.repeats(self, kind: Str, name: Str) -> InvalidLine {
 }
 
 fn invalid(line_number: Int, problem: Str) -> InvalidLine { InvalidLine { line_number, problem } }
+
+// The rest of this file is for the proof that everyone on a list exists.
 
 // How many applicants and schools each district has, in these lines.
 spec data Headcount { applicants: Int, schools: Int }
@@ -269,6 +307,19 @@ spec fn headcounts(lines: [Line]) -> [Headcount] {
     applicants: last.applicants + Int(line.heading is :applicant(_, _)),
     schools: last.schools + Int(line.heading is :school(_, _)),
   })
+}
+
+spec fn is_directory_of(directory: Directory, lines: [Line]) -> Bool {
+  (every _, applicant in directory.applicants { has_applicant(lines, applicant.id) })
+    and every _, school in directory.schools { has_school(lines, school.id) }
+}
+
+spec fn asks_only_for_schools_of(requests: Requests, lines: [Line]) -> Bool {
+  every _, change in requests.changes {
+    if change.list is :valid(list) {
+      every id in list.order { has_school(lines, id) }
+    }
+  }
 }
 
 spec fn names_only_members_of(district: District, lines: [Line]) -> Bool {
