@@ -45,10 +45,10 @@ pub fn event(market: Market, tick: Int, happened: Event) -> Text {
       "{market.districts[district].name} crashes, having saved {written} of {unsaved} new notices"
     :closed(:first, district) => "{market.districts[district].name} makes its offers final"
     :closed(:second, district) => "{market.districts[district].name} makes its second offers final"
-    :packet(fate, number, round, envelope) => {
+    :packet(fate, serial, round, envelope) => {
       route = "{market.districts[envelope.from].name} > {market.districts[envelope.to].name}"
       label = if market.has_second_round { "[round {round.number}] " } else { "" }
-      "#{number} {fate.name} {route}: {label}{message_text(market, envelope.message)}"
+      "#{serial} {fate.name} {route}: {label}{message_text(market, envelope.message)}"
     }
   }
 

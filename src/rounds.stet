@@ -12,6 +12,7 @@ import ./fallback { first_offer_is_a_floor, is_no_worse }
 import ./first_offers { differ_only_in_changes, first_placements_agree }
 import ./market { ApplicantId, Market, Placements, first_market, second_market }
 import ./ledger { count_overflowed }
+import ./node { Envelope }
 import ./outcome { current_placement, is_settled, settled_is_complete, settled_is_optimal }
 import ./progress {
   choice_count, second_choice_count, second_lists_are_bounded, shorter_lists_have_fewer_choices,
@@ -23,7 +24,8 @@ pub table Round | number: Int {
   second        | 2
 }
 
-// A packet says which round it belongs to, and only that round's node ever sees it.
+// A packet says which round it belongs to, and only that round's node ever sees it. Each round
+// numbers its own packets.
 pub data PacketId { round: Round, number: Int }
 
 pub type Rounds {
@@ -93,6 +95,17 @@ pub fn Rounds.is_running(self, round: Round, district: Size) -> Bool {
   @cluster(round) is some(cluster) and cluster.is_running(district)
 }
 
+// A machine runs its first round's node whenever it's up, even after that round has ended.
+pub fn Rounds.is_up(self, district: Size) -> Bool { @first.is_running(district) }
+
+// A machine's unsaved notices are all from one round, since nothing is news to a node that has
+// closed its round.
+pub fn Rounds.unsaved_count(self, district: Size) -> Size {
+  round: Round = if @is_running(:second, district) { :second } else { :first }
+  node = @cluster(round)?.servers[district].node else panic("the machine has to be up")
+  node.unsaved.size
+}
+
 // The district has saved that its offers in this round are final.
 pub fn Rounds.is_closed(self, round: Round, district: Size) -> Bool {
   @cluster(round) is some(cluster) and cluster.servers[district].journal.is_closed
@@ -100,6 +113,11 @@ pub fn Rounds.is_closed(self, round: Round, district: Size) -> Bool {
 
 pub fn Rounds.has_packet(self, packet: PacketId) -> Bool {
   @cluster(packet.round) is some(cluster) and cluster.packets.has(packet.number)
+}
+
+pub fn Rounds.envelope(self, packet: PacketId) -> Envelope {
+  cluster = @cluster(packet.round) else panic("the round that sent a packet has started")
+  cluster.packets[packet.number]
 }
 
 pub fn Rounds.sent_count(self, round: Round) -> Int { @cluster(round)?.sent_count else 0 }
@@ -115,9 +133,9 @@ pub fn Rounds.start(edit self, district: Size) {
   claim terminates
 
   // So restarting the machines that are down always leaves them all running.
-  claim @is_running(:first, district)
+  claim @is_up(district)
   claim every other in 0..@market.districts.size {
-    if (old self).is_running(:first, other) { @is_running(:first, other) }
+    if (old self).is_up(other) { @is_up(other) }
   }
 
   members = @market.districts[district]
@@ -125,12 +143,13 @@ pub fn Rounds.start(edit self, district: Size) {
     @first.start(district, members.in_first_round())
     start_second_round(@market, @first, edit @second, district)
   } else {
+    // For speed: nobody is late, so `in_first_round` would only copy every list on each restart.
     @first.start(district, members)
   }
 }
 
 // If it was in the middle of a save, then the first `written` of its unsaved notices have reached
-// the disk. They're all from one round, since nothing is news to a node that has closed its round.
+// the disk.
 pub fn Rounds.crash(edit self, district: Size, written: Size) {
   require district < @market.districts.size
   claim never panics
@@ -215,7 +234,7 @@ fn start_second_round(market: Market, first: Cluster, edit second: Cluster?, dis
   proved require district < market.districts.size, market.has_second_round
   proved require first.market == first_market(market)
   proved require if second is some(cluster) { follows(market, first, cluster) }
-  claim never panics except [count_overflowed]
+  claim never panics
   claim if second is some(cluster) { follows(market, first, cluster) }
   claim if (old second) is some(before) { second is some(now) and is_later(before, now) }
   claim has_final_offers(first, district) or identical(second, old second)

@@ -22,7 +22,7 @@ pub fn expect_safe(rounds: Rounds, best: Placements) {
 fn Rounds.run_calm_period(edit self, round: Round) {
   var next = @sent_count(round)
   for district in 0..@market.districts.size {
-    if not @is_running(:first, district) { @start(district) }
+    if not @is_up(district) { @start(district) }
     for _ in 0..=(@cluster(round)?.servers[district].node?.pause else 0) { @retry(district) }
     @commit(district)
   }
@@ -40,7 +40,7 @@ fn Rounds.take_random_step(edit self, edit rng: random.Rng, best: Placements) {
   district = rng.below(@market.districts.size)
   match rng.below(20) {
     0 => @crash(district, rng.below(3))
-    1..=2 => if not @is_running(:first, district) { @start(district) }
+    1..=2 => if not @is_up(district) { @start(district) }
     3 => @retry(district)
     4..=7 => @commit(district)
     else => {
@@ -161,7 +161,7 @@ test "laps can be found after any failures, and they end each round" (seed: u32,
   best = one_machine.solve(rounds.market)
   for _ in 0..steps { rounds.take_random_step(edit rng, best) }
   for district in 0..drawn.districts.size {
-    if not rounds.is_running(:first, district) { rounds.start(district) }
+    if not rounds.is_up(district) { rounds.start(district) }
   }
 
   for _ in 0..rounds.last_round().number {

@@ -22,12 +22,14 @@ pub Faults is cli.Cli
 // A packet is `missed` if it arrives while its node is down, or hasn't started that round yet.
 pub type Fate = sent | lost | delivered | missed | repeated
 
+// A `serial` is a packet's place in the whole run, which a trace shows. A PacketId's `number` is
+// its place in its own round.
 pub type Event =
   | started(district: Size)
   | saved(district: Size, count: Size)
   | crashed(district: Size, written: Size, unsaved: Size)
   | closed(Round, district: Size)
-  | packet(Fate, number: Int, Round, Envelope)
+  | packet(Fate, serial: Int, Round, Envelope)
 
 pub data Counts { sent: Int = 0, lost: Int = 0, repeated: Int = 0, crashes: Int = 0 }
 
@@ -39,7 +41,7 @@ type Task =
   | start(district: Size)
   | timer(district: Size)
   | turn(district: Size)
-  | arrive(Round, number: Int, serial: Int)
+  | arrive(PacketId, serial: Int)
 
 // `order` breaks ties, so that a replay doesn't depend on how the heap does.
 data Appointment { time: Int, order: Int, task: Task }
@@ -152,7 +154,7 @@ fn Simulation.perform(edit self, task: Task) {
       @has_turn_coming[district] = false
       if @strikes(@faults.crash) { @crash(district) } else { @commit(district) }
     }
-    :arrive(round, number, serial) => @arrive(PacketId { round, number }, serial)
+    :arrive(packet, serial) => @arrive(packet, serial)
   }
 }
 
@@ -162,21 +164,14 @@ fn Simulation.retry(edit self, district: Size) {
 }
 
 fn Simulation.give_turn(edit self, district: Size) {
-  if @has_turn_coming[district] or not @rounds.is_running(:first, district) { return }
+  if @has_turn_coming[district] or not @rounds.is_up(district) { return }
   @has_turn_coming[district] = true
   @schedule(1, :turn(district))
 }
 
-fn Simulation.unsaved_count(self, district: Size) -> Size {
-  round: Round = if @rounds.is_running(:second, district) { :second } else { :first }
-  node =
-    @rounds.cluster(round)?.servers[district].node else panic("only a running node gets a turn")
-  node.unsaved.size
-}
-
 // The crash comes before, during or just after the save, and before anything is sent.
 fn Simulation.crash(edit self, district: Size) {
-  unsaved = @unsaved_count(district)
+  unsaved = @rounds.unsaved_count(district)
   written = @rng.between(0, unsaved)
   @rounds.crash(district, written)
   @events.push(:crashed(district, written, unsaved))
@@ -184,8 +179,10 @@ fn Simulation.crash(edit self, district: Size) {
   @schedule_within(@faults.longest_absence(), :start(district))
 }
 
+// The two rounds are spelled out for speed. This runs on nearly every turn, and a loop over them
+// adds 1 to 2% to the instructions in a small market's sweep.
 fn Simulation.commit(edit self, district: Size) {
-  unsaved = @unsaved_count(district)
+  unsaved = @rounds.unsaved_count(district)
   (first, second) = (@standing(:first, district), @standing(:second, district))
   @rounds.commit(district)
   if unsaved > 0 { @events.push(:saved(district, unsaved)) }
@@ -209,10 +206,8 @@ fn Simulation.follow_commit(edit self, round: Round, district: Size, before: Sta
   for number in before.sent_count..@rounds.sent_count(round) { @launch(PacketId { round, number }) }
 }
 
-// Each round numbers its own packets. `serial` is a packet's number in the whole run, for the
-// trace.
 fn Simulation.launch(edit self, packet: PacketId) {
-  (serial, envelope) = (@counts.sent, @envelope(packet))
+  (serial, envelope) = (@counts.sent, @rounds.envelope(packet))
   @events.push(:packet(:sent, serial, packet.round, envelope))
   @counts.sent += 1
   if @strikes(@faults.loss) {
@@ -220,12 +215,12 @@ fn Simulation.launch(edit self, packet: PacketId) {
     @counts.lost += 1
     @rounds.discard(packet)
   } else {
-    @schedule_within(@faults.delay, :arrive(packet.round, packet.number, serial))
+    @schedule_within(@faults.delay, :arrive(packet, serial))
   }
 }
 
 fn Simulation.arrive(edit self, packet: PacketId, serial: Int) {
-  envelope = @envelope(packet)
+  envelope = @rounds.envelope(packet)
   fate: Fate = if @rounds.is_running(packet.round, envelope.to) { :delivered } else { :missed }
   @events.push(:packet(fate, serial, packet.round, envelope))
   @rounds.deliver(packet)
@@ -233,13 +228,8 @@ fn Simulation.arrive(edit self, packet: PacketId, serial: Int) {
   if @strikes(@faults.repeat) {
     @events.push(:packet(:repeated, serial, packet.round, envelope))
     @counts.repeated += 1
-    @schedule_within(@faults.longest_absence(), :arrive(packet.round, packet.number, serial))
+    @schedule_within(@faults.longest_absence(), :arrive(packet, serial))
   } else {
     @rounds.discard(packet)
   }
-}
-
-fn Simulation.envelope(self, packet: PacketId) -> Envelope {
-  cluster = @rounds.cluster(packet.round) else panic("the round that sent a packet has started")
-  cluster.packets[packet.number]
 }

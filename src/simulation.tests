@@ -80,7 +80,7 @@ test "the rounds overlap, and a node can crash between them" {
   for seed in 0..10 {
     var are_between = Set<Size>()
     _ = run(market, faults, seed, (_, event, state) => match event {
-      :packet(:missed, _, :second, envelope) if state.is_running(:first, envelope.to) => {
+      :packet(:missed, _, :second, envelope) if state.is_up(envelope.to) => {
         seen.add("too early")
       }
       :packet(:delivered, _, :first, envelope) if state.is_running(:second, envelope.to) => {
@@ -134,8 +134,8 @@ test "every kind of fault really happens, and none after the calm" {
   expect events.any(event => event is :crashed(_, written, unsaved) and 0 < written < unsaved)
 
   // A packet overtakes one that was sent before it, and some are delivered twice.
-  delivered = events.filter_map(event => if event is :packet(:delivered, number, _, _) {
-    number
+  delivered = events.filter_map(event => if event is :packet(:delivered, serial, _, _) {
+    serial
   } else {
     none
   })
@@ -151,9 +151,9 @@ test "every kind of fault really happens, and none after the calm" {
 fn delays_in(events: [(Int, Event)]) -> List<Int> {
   var sent_at = Map<Int, Int>(), delays = List<Int>()
   for (tick, event) in events {
-    if event is :packet(:sent, number, _, _) { sent_at[number] = tick }
-    if event is :packet(:delivered | :missed, number, _, _)
-        and sent_at.swap_remove(number) is some(start) {
+    if event is :packet(:sent, serial, _, _) { sent_at[serial] = tick }
+    if event is :packet(:delivered | :missed, serial, _, _)
+        and sent_at.swap_remove(serial) is some(start) {
       delays.push(tick - start)
     }
   }
@@ -214,21 +214,21 @@ test "the trace and the counts say what really happened to the cluster" (seed: u
   outcome = run(market, Faults { crash: 15, calm_after: 100 }, seed, (tick, event, state) => {
     events.push((tick, event))
     match event {
-      :started(district) => { expect state.is_running(:first, district) }
+      :started(district) => { expect state.is_up(district) }
       :saved(district, count) | :crashed(district, count, _) => {
         saved[district] += count
         expect Round.all.sum(
           round => state.cluster(round)?.servers[district].journal.notices.size else 0
         ) == saved[district]
-        expect state.is_running(:first, district) == (event is :saved(_, _))
+        expect state.is_up(district) == (event is :saved(_, _))
       }
       :closed(round, district) => {
         expect state.cluster(round)?.final_offers(district) is not none
       }
-      :packet(fate, number, round, envelope) => {
-        if fate is :sent { expect number == copies.size }
-        copies.get_or_insert(number, 0) += if fate is :sent | :repeated { 1 } else { -1 }
-        expect copies[number] >= 0
+      :packet(fate, serial, round, envelope) => {
+        if fate is :sent { expect serial == copies.size }
+        copies.get_or_insert(serial, 0) += if fate is :sent | :repeated { 1 } else { -1 }
+        expect copies[serial] >= 0
         if fate is :delivered | :missed {
           expect state.is_running(round, envelope.to) == (fate is :delivered)
         }
@@ -267,9 +267,9 @@ test "a repeat can come after several retries, however slow the network is" {
   faults = Faults { delay: each(5, 200), calm_after: u32.max_value() }
   var repeated_at = Map<Int, Int>(), longest = 0
   for (tick, event) in events_of(samples.chain_market(4), faults, 1) {
-    if event is :packet(fate, number, _, _) {
-      if repeated_at.swap_remove(number) is some(start) { longest = max(longest, tick - start) }
-      if fate is :repeated { repeated_at[number] = tick }
+    if event is :packet(fate, serial, _, _) {
+      if repeated_at.swap_remove(serial) is some(start) { longest = max(longest, tick - start) }
+      if fate is :repeated { repeated_at[serial] = tick }
     }
   }
 
