@@ -17,49 +17,69 @@ spec fn is_under_way(cluster: Cluster, errand: Errand) -> Bool {
   }
 }
 
+// Where an envelope is, and the hops that it needs to arrive: a retry puts it in the outbox, a
+// commit puts it on the network, and then it's delivered.
+table Whereabouts | hops: Int {
+  awaiting_retry  | 3
+  in_outbox       | 2
+  on_network      | 1
+}
+
+spec fn whereabouts(cluster: Cluster, envelope: Envelope) -> Whereabouts {
+  if is_on_network(cluster, envelope) { return :on_network }
+  if is_in_outbox(cluster, envelope) { :in_outbox } else { :awaiting_retry }
+}
+
+// The commit that saves a notice, or that closes a district's round.
+const hops_to_save = 1
+
+// An answer goes into the outbox as soon as its question arrives.
+const hops_to_answer = Whereabouts.in_outbox.hops
+
+// The longest errand is a question and its answer. That leaves out any pause before the question.
+const longest_errand = Whereabouts.awaiting_retry.hops + hops_to_answer
+
 spec fn hops_left(cluster: Cluster, errand: Errand) -> Int {
-  claim 0 <= result <= if errand is :ask(_, _) { 5 + cluster.servers.size } else { 5 }
+  claim 0 <= result <= longest_errand + if errand is :ask(_, _) { cluster.servers.size } else { 0 }
 
   match errand {
     :tell(notice) => {
       if cluster.history.has(notice) { return 0 }
-      if has_received(cluster, notice) { return 1 }
-      1 + distance(cluster, envelope_for(notice))
+      if has_received(cluster, notice) { return hops_to_save }
+      whereabouts(cluster, envelope_for(notice)).hops + hops_to_save
     }
     :ask(from, to) => {
       if knows(cluster, from, to) { return 0 }
-      answer = distance(cluster, answer_from(cluster, to, from))
-      if answer < 3 { return answer }
-      question = distance(cluster, question_for(from, to))
-      if question < 3 { 2 + question } else { 5 + pause_at(cluster, from) }
-    }
-    :close(district) => Int(not is_closed(cluster, district))
-  }
-}
+      answer = whereabouts(cluster, answer_from(cluster, to, from))
+      if answer is not :awaiting_retry { return answer.hops }
 
-// An envelope is on the network, or in an outbox, or has to wait for a retry.
-spec fn distance(cluster: Cluster, envelope: Envelope) -> Int {
-  if is_on_network(cluster, envelope) { return 1 }
-  if is_in_outbox(cluster, envelope) { 2 } else { 3 }
+      // Each retry that's spent pausing counts as a hop.
+      question = whereabouts(cluster, question_for(from, to))
+      pause = if question is :awaiting_retry { pause_at(cluster, from) } else { 0 }
+      pause + question.hops + hops_to_answer
+    }
+    :close(district) => if is_closed(cluster, district) { 0 } else { hops_to_save }
+  }
 }
 
 // This step would take the errand a hop further.
 spec fn waits_for(cluster: Cluster, errand: Errand, step: CalmStep) -> Bool {
-  hops = hops_left(cluster, errand)
-  hops > 0 and match errand {
-    :tell(notice) if hops == 1 => step == :commit(notice.recipient())
+  hops_left(cluster, errand) > 0 and match errand {
+    :tell(notice) if has_received(cluster, notice) => step == :commit(notice.recipient())
     :tell(notice) => moves(cluster, envelope_for(notice), step)
-    :ask(from, to) if hops < 3 => moves(cluster, answer_from(cluster, to, from), step)
-    :ask(from, to) => moves(cluster, question_for(from, to), step)
+    :ask(from, to) if whereabouts(cluster, answer_from(cluster, to, from)) is :awaiting_retry =>
+      moves(cluster, question_for(from, to), step)
+    :ask(from, to) => moves(cluster, answer_from(cluster, to, from), step)
     :close(district) => step == :commit(district)
   }
 }
 
 spec fn moves(cluster: Cluster, envelope: Envelope, step: CalmStep) -> Bool {
+  place = whereabouts(cluster, envelope)
   match step {
     :arrive(packet) => cluster.packets.get(packet) == envelope
-    :commit(district) => district == envelope.from and distance(cluster, envelope) == 2
-    :retry(district) => district == envelope.from and distance(cluster, envelope) == 3
+    :commit(district) => district == envelope.from and place is :in_outbox
+    :retry(district) => district == envelope.from and place is :awaiting_retry
     :elsewhere => false
   }
 }
@@ -169,7 +189,7 @@ proof fn step_is_fair(
 
 proof fn is_not_set_back(before: Cluster, after: Cluster, step: CalmStep, envelope: Envelope) {
   require loses_nothing(before, after, step)
-  claim distance(after, envelope) <= distance(before, envelope)
+  claim whereabouts(after, envelope).hops <= whereabouts(before, envelope).hops
     or (step is :arrive(packet) and before.packets.get(packet) == envelope)
 }
 
