@@ -1,6 +1,6 @@
 // One round's nodes and journals, and the packets between them. Its methods are all the things that
 // can happen, and its caller chooses their order.
-part cluster_guarantees, cluster_proof, cluster_calm, cluster_ending, cluster_errands
+part cluster_guarantees, cluster_proof, cluster_calm, cluster_errands, cluster_ending
 
 import ./agreement {
   balance_is_not_too_low, balances_agree, choices_agree, due_is_issued, held_is_current,
@@ -21,7 +21,7 @@ import ./outcome {
   current_choice, current_placement, holds_only_current_choice, is_settled, nothing_is_pending,
   settled_is_complete, settled_is_optimal,
 }
-import ./progress { choice_count, saving_all_uses_one_up, unused_count }
+import ./progress { choice_count, notices_per_choice, saving_all_uses_one_up, unused_count }
 import ./stability { has_applicant, has_school, is_applicant_optimal, seats_of }
 
 // `node` is none from a crash until the restart.

@@ -1,5 +1,5 @@
-// Why the round ends. Each errand is some hops from done, no calm step sets it back, and every lap
-// has a step that takes it a hop further.
+// What a lap does for one round. Each errand is some hops from done, no calm step sets it back, and
+// every lap has a step that takes it a hop further. src/cluster_ending.stet builds on this.
 part of cluster
 
 type Errand =
@@ -102,21 +102,42 @@ spec fn is_on_course(start: Cluster, now: Cluster, errand: Errand, rest: [CalmSt
       or any step in rest { waits_for(now, errand, step) })
 }
 
-// The round has at most this many stages left, of five laps each. There's one for each new notice,
-// then enough to sit out a pause and hear the last balances, and then one for closing.
-pub spec fn ends_within(cluster: Cluster, stages: Int) -> Bool {
-  count = cluster.servers.size
-  if every district in 0..count { is_closed(cluster, district) } { return true }
-  if is_over(cluster.market, cluster.history) {
-    return stages >= 1 and hears_all_within(cluster, 5 * (stages - 1))
-  }
-
-  stages >= unused_count(cluster.market, cluster.history) + count / 5 + 3
+// Every node retries and commits, and every packet that's on the network arrives.
+pub spec fn is_lap_of(cluster: Cluster, steps: [CalmStep]) -> Bool {
+  (every district in 0..cluster.servers.size { gives_turn(steps, district) })
+    and every packet, _ in cluster.packets { steps.has(:arrive(packet)) }
 }
 
-spec fn hears_all_within(cluster: Cluster, hops: Int) -> Bool {
-  every from in 0..cluster.servers.size {
-    every to in 0..cluster.servers.size { to == from or hops_left(cluster, :ask(from, to)) <= hops }
+spec fn gives_turn(steps: [CalmStep], district: Size) -> Bool {
+  steps.has(:retry(district)) and steps.has(:commit(district))
+}
+
+// A lap began at `start`, and `rest` is what's left of it.
+pub spec fn is_in_lap(start: Cluster, now: Cluster, rest: [CalmStep]) -> Bool {
+  all_are_running(now) and has_advanced(start, now, 0) and every errand: Errand {
+    if is_under_way(start, errand) { is_on_course(start, now, errand, rest) }
+  }
+}
+
+pub proof fn lap_begins(cluster: Cluster, steps: [CalmStep]) {
+  require all_are_running(cluster), is_lap_of(cluster, steps)
+  claim is_in_lap(cluster, cluster, steps)
+
+  prove every errand: Errand {
+    if is_under_way(cluster, errand) { is_on_course(cluster, cluster, errand, steps) }
+  } by {
+    a_lap_serves_every_errand(cluster, errand, steps)
+  }
+}
+
+pub proof fn lap_goes_on(start: Cluster, before: Cluster, after: Cluster, rest: [CalmStep]) {
+  require rest.size > 0, is_in_lap(start, before, rest), is_calm_step(before, after, rest[0])
+  claim is_in_lap(start, after, rest[1..])
+
+  prove every errand: Errand {
+    if is_under_way(start, errand) { is_on_course(start, after, errand, rest[1..]) }
+  } by {
+    stays_on_course(start, before, after, errand, rest)
   }
 }
 
@@ -191,37 +212,4 @@ proof fn is_not_set_back(before: Cluster, after: Cluster, step: CalmStep, envelo
   require loses_nothing(before, after, step)
   claim whereabouts(after, envelope).hops <= whereabouts(before, envelope).hops
     or (step is :arrive(packet) and before.packets.get(packet) == envelope)
-}
-
-pub proof fn five_laps_finish_a_stage(start: Cluster, now: Cluster, stages: Int) {
-  require has_advanced(start, now, 5), ends_within(start, stages)
-  claim ends_within(now, stages - 1)
-
-  (market, count) = (start.market, start.servers.size)
-  total_never_rises(market, start.history, now.history, count)
-  if is_over(market, start.history) {
-    // Each question gets five hops nearer its answer. A retry spent pausing counts as a hop.
-    prove every from in 0..count {
-      every to in 0..count {
-        to == from or hops_left(now, :ask(from, to)) <= max(0, hops_left(start, :ask(from, to)) - 5)
-      }
-    } by {
-      prove to == from or is_under_way(start, :ask(from, to))
-    }
-
-    prove every district in 0..count {
-      not may_close_now(start, district) or is_closed(now, district)
-    } by {
-      prove is_under_way(start, :close(district)) == may_close_now(start, district)
-    }
-  } else {
-    if is_settled(market, start.history) { settled_adds_up_to_zero(market, start.history) }
-    prove every notice: Notice {
-      if is_due(market, start.history, notice) { now.history.has(notice) }
-    } by {
-      prove is_under_way(start, :tell(notice))
-    }
-
-    saving_all_uses_one_up(market, start.history, now.history)
-  }
 }

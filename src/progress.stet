@@ -43,16 +43,19 @@ pub proof fn second_lists_are_bounded(market: Market, first: Placement) {
   prove every id: ApplicantId { choices_of(round, id).size <= second_list_size(market, id) }
 }
 
-// How many more notices could ever be saved. Each choice leads to at most two.
+// An application, and perhaps a rejection.
+pub const notices_per_choice = 2
+
+// How many more notices could ever be saved.
 pub spec fn unused_count(market: Market, history: [Notice]) -> Int {
-  claim 0 <= result <= 2 * choice_count(market)
+  claim 0 <= result <= notices_per_choice * choice_count(market)
 
   all_applicants(market, market.districts.size)
     .sum(applicant => unused_by(market, history, applicant))
 }
 
 spec fn unused_by(market: Market, history: [Notice], applicant: ApplicantId) -> Int {
-  claim 0 <= result <= 2 * choices_of(market, applicant).size
+  claim 0 <= result <= notices_per_choice * choices_of(market, applicant).size
 
   choices = choices_of(market, applicant)
   choices.count(school => not history.has(application(applicant, school)))

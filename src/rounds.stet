@@ -4,9 +4,9 @@
 part rounds_guarantees, rounds_ending
 
 import ./cluster {
-  CalmStep, Cluster, all_are_running, ends_within, final_offers_never_change,
-  five_laps_finish_a_stage, has_advanced, is_calm_step, is_in_lap, is_lap_of, lap_begins,
-  lap_goes_on, no_stage_left_is_the_end, stages_are_bounded,
+  CalmStep, Cluster, all_are_running, ends_within, enough_laps_finish_a_stage,
+  final_offers_never_change, has_advanced, is_calm_step, is_in_lap, is_lap_of, lap_begins,
+  lap_goes_on, laps_per_stage, no_stage_left_is_the_end, stage_limit, stages_are_bounded,
 }
 import ./fallback { first_offer_is_a_floor, is_no_worse }
 import ./first_offers { differ_only_in_changes, first_placements_agree }

@@ -23,6 +23,7 @@ fn Rounds.all_arrive(self, round: Round, steps: [Step]) -> Bool {
 // Runs the laps until one leaves something out, and returns how many it ran. The rounds can be in
 // any state that failures have left them in, as long as the machines have restarted. Enough laps
 // end the first round, and from any state in which that has ended, enough more end the second.
+// src/cluster_ending.stet says where the limit comes from.
 pub fn Rounds.run_laps(edit self, laps: [List<Step>]) -> Size {
   proved require all_are_running(@first)
   claim never panics except [count_overflowed]
@@ -38,30 +39,32 @@ pub fn Rounds.run_laps(edit self, laps: [List<Step>]) -> Size {
     @placements() is not none
   }
 
-  // Every five laps finish each errand that was under way, or take it five hops. That's one stage.
+  // `mark` is the round as it stood when the current stage began.
   spec round = open_round(self)
   spec var mark = view(self, round)
-  spec stages = 2 * most_choices(@market, round) + @market.districts.size / 5 + 3
+  spec stages = stage_limit(most_choices(@market, round), @market.districts.size)
   proof market_bounds_the_choices(self)
   proof stages_are_bounded(mark, stages)
   proof if @first.placement() is not none { last_round_is_open(self) }
 
   for at, lap in laps {
-    invariant can_go_ahead(self, round) and has_advanced(mark, view(self, round), at % 5)
-    invariant ends_within(mark, stages - at / 5)
+    invariant can_go_ahead(self, round)
+      and has_advanced(mark, view(self, round), at % laps_per_stage)
+    invariant ends_within(mark, stages - at / laps_per_stage)
     invariant @market == old @market and is_later(old @first, @first)
 
-    proof round_ends(mark, self, round, stages - at / 5)
+    proof round_ends(mark, self, round, stages - at / laps_per_stage)
     if not @is_lap(lap) { return at }
     @run_lap(lap, proof_only(round))
-    proof if at % 5 == 4 {
-      five_laps_finish_a_stage(mark, view(self, round), stages - at / 5)
+    spec ends_a_stage = (at + 1) % laps_per_stage == 0
+    proof if ends_a_stage {
+      enough_laps_finish_a_stage(mark, view(self, round), stages - at / laps_per_stage)
     }
 
-    spec mark = if at % 5 == 4 { view(self, round) } else { mark }
+    spec mark = if ends_a_stage { view(self, round) } else { mark }
   }
 
-  proof round_ends(mark, self, round, stages - laps.size / 5)
+  proof round_ends(mark, self, round, stages - laps.size / laps_per_stage)
   laps.size
 }
 
