@@ -1,60 +1,8 @@
 import random
-import ./cluster
+import ./driver { expect_safe, run_calm_period, take_random_step }
 import ./market_file
 import ./one_machine
 import ./samples
-
-// Checks the rules that hold at every moment, in each round. `best` is what one machine computes.
-pub fn expect_safe(rounds: Rounds, best: Placements) {
-  cluster.expect_safe(rounds.first, rounds.market, best.first)
-  if rounds.second is some(second) {
-    cluster.expect_safe(second, rounds.market, best.second else panic("it has a second round"))
-  }
-
-  for district in 0..rounds.market.districts.size {
-    expect rounds.is_running(:second, district)
-      == (best.second is not none and rounds.first.final_offers(district) is not none)
-  }
-}
-
-// Every machine retries until it asks for this round's balances, and all that leads to in this
-// round is delivered.
-fn Rounds.run_calm_period(edit self, round: Round) {
-  var next = @sent_count(round)
-  for district in 0..@market.districts.size {
-    if not @is_up(district) { @start(district) }
-    for _ in 0..=(@cluster(round)?.servers[district].node?.pause else 0) { @retry(district) }
-    @commit(district)
-  }
-
-  while @cluster(round)?.packets.get(next)?.to is some(to) {
-    @deliver(PacketId { round, number: next })
-    @commit(to)
-    next += 1
-  }
-}
-
-// Has one thing happen at random, and checks the rules. No packet is discarded here, so any that
-// was ever sent, in either round, can turn up again.
-fn Rounds.take_random_step(edit self, edit rng: random.Rng, best: Placements) {
-  district = rng.below(@market.districts.size)
-  match rng.below(20) {
-    0 => @crash(district, rng.below(3))
-    1..=2 => if not @is_up(district) { @start(district) }
-    3 => @retry(district)
-    4..=7 => @commit(district)
-    else => {
-      round = Round.all[rng.below(2)]
-      count = @sent_count(round)
-      reach = if rng.below(3) == 0 { count } else { min(count, 12) }
-      if count > 0 {
-        @deliver(PacketId { round, number: count - 1 - rng.below(reach) })
-      }
-    }
-  }
-
-  expect_safe(self, best)
-}
 
 test "the rules hold in any order of events, and calm periods end both rounds" (
   seed: u32,
@@ -65,8 +13,8 @@ test "the rules hold in any order of events, and calm periods end both rounds" (
   var rounds = Rounds(market), rng = random.new(seed)
   best = one_machine.solve(rounds.market)
   for round in Round.all {
-    for _ in 0..2 * Int(steps) { rounds.take_random_step(edit rng, best) }
-    for _ in 0..2 { rounds.run_calm_period(round) }
+    for _ in 0..2 * Int(steps) { take_random_step(edit rounds, edit rng, best) }
+    for _ in 0..2 { run_calm_period(edit rounds, round) }
   }
 
   expect rounds.placements() == best
@@ -81,9 +29,9 @@ test "the rules hold while some districts are in the second round and others in 
     if has_new_lists { market = samples.with_new_lists(market, seed + 1) }
     var rounds = Rounds(market), rng = random.new(seed), has_overlapped = false
     best = one_machine.solve(market)
-    rounds.run_calm_period(:first)
+    run_calm_period(edit rounds, :first)
     for _ in 0..800 {
-      rounds.take_random_step(edit rng, best)
+      take_random_step(edit rounds, edit rng, best)
       if rounds.sent_count(:second) > 0
           and rounds.first.servers.any(server => not server.journal.is_closed) {
         has_overlapped = true
@@ -91,7 +39,7 @@ test "the rules hold while some districts are in the second round and others in 
     }
 
     if has_overlapped { overlap_count += 1 }
-    for round in [Round.first, :second, :second] { rounds.run_calm_period(round) }
+    for round in [Round.first, :second, :second] { run_calm_period(edit rounds, round) }
     expect rounds.placements() == best
   }
 
@@ -102,13 +50,13 @@ test "the rules hold while some districts are in the second round and others in 
 test "a crash between the rounds doesn't cost anyone their first offer" {
   market = market_file.parse("district n\nschool oak 1: gil ann\napplicant ann: oak\nlate gil: oak")
   var rounds = Rounds(market)
-  rounds.run_calm_period(:first)
+  run_calm_period(edit rounds, :first)
   expect rounds.is_running(:second, 0) and rounds.sent_count(:second) == 0
   expect rounds.placements() is none
 
   rounds.crash(0, 0)
   expect not rounds.is_running(:first, 0) and not rounds.is_running(:second, 0)
-  rounds.run_calm_period(:second)
+  run_calm_period(edit rounds, :second)
   expect rounds.placements() is some(Placements { first, second: some(second) })
     and second == first
     and first[0][0] is not none
@@ -119,9 +67,9 @@ test "nor does it cost the first offer of someone who left that off their new li
     "district n\nschool oak 1: gil ann\nschool elm 0:\napplicant ann: oak\nlate gil: oak\nchange ann: elm"
   )
   var rounds = Rounds(market)
-  rounds.run_calm_period(:first)
+  run_calm_period(edit rounds, :first)
   rounds.crash(0, 0)
-  rounds.run_calm_period(:second)
+  run_calm_period(edit rounds, :second)
   expect rounds.placements() is some(Placements { first, second: some(second) })
     and second == first
     and first[0][0] is not none
@@ -129,7 +77,7 @@ test "nor does it cost the first offer of someone who left that off their new li
 
 test "a market with none of those lines never starts a second round" (seed: u32) {
   var rounds = Rounds(samples.random_market(seed, 5, 3))
-  for _ in 0..3 { rounds.run_calm_period(:first) }
+  for _ in 0..3 { run_calm_period(edit rounds, :first) }
   expect rounds.second is none and rounds.placements() == one_machine.solve(rounds.market)
 }
 
@@ -159,7 +107,7 @@ test "laps can be found after any failures, and they end each round" (seed: u32,
     Rounds(each(drawn, samples.with_changes(drawn, seed), samples.with_everything(drawn, seed)))
   var rng = random.new(seed)
   best = one_machine.solve(rounds.market)
-  for _ in 0..steps { rounds.take_random_step(edit rng, best) }
+  for _ in 0..steps { take_random_step(edit rounds, edit rng, best) }
   for district in 0..drawn.districts.size {
     if not rounds.is_up(district) { rounds.start(district) }
   }
@@ -186,7 +134,7 @@ test "steps that leave out a retry, a commit or a packet aren't a lap" {
     Rounds(market_file.parse("district n\nschool oak 1: ann\napplicant ann: oak\nlate gil:"))
   rounds.start(0)
   if round is :second {
-    rounds.run_calm_period(:first)
+    run_calm_period(edit rounds, :first)
     for number in 0..rounds.sent_count(:first) {
       rounds.discard(PacketId { round: :first, number })
     }

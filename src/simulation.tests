@@ -1,3 +1,4 @@
+import ./driver
 import ./market_file
 import ./one_machine
 import ./samples
@@ -11,7 +12,7 @@ fn events_of(market: Market, faults: Faults, seed: Int) -> List<(Int, Event)> {
 // Runs a round, and checks the rules after every event.
 fn expect_good_round(market: Market, faults: Faults, seed: Int) {
   best = one_machine.solve(market)
-  outcome = run(market, faults, seed, (_, _, state) => rounds.expect_safe(state, best))
+  outcome = run(market, faults, seed, (_, _, state) => driver.expect_safe(state, best))
   expect outcome.placements == best
 }
 
