@@ -36,35 +36,11 @@ printf 'ann: elm\nbo: oak\n' > expected
 expect_cheap_run 7 15392
 
 # One applicant too many for 200 schools of 100 seats, in 100 districts. Each lists 30 at random.
-# The numbers are drawn here, so that every awk makes the same market.
-awk 'function below(n) { state = state * 48271 % 2147483647; return state % n }
-BEGIN {
-  state = 1
-  for (a = 0; a < 20001; a++) {
-    for (k = 0; k < 30; k++) {
-      do s = below(200); while (last_chooser[s] == a + 1)
-      last_chooser[s] = a + 1
-      choices[a] = choices[a] " s" s
+awk -f "$(dirname "$0")/draw_market.awk" -v applicants=20001 -v schools=200 -v districts=100 \
+  -v seats=100 -v list_size=30 -v is_skewed=0 > market
 
-      # The applicant goes to a random place in the ranking of that school.
-      last = count[s]++
-      place = below(count[s])
-      ranked[s, last] = ranked[s, place]
-      ranked[s, place] = a
-    }
-  }
-
-  for (d = 0; d < 100; d++) {
-    print "district d" d
-    for (s = d; s < 200; s += 100) {
-      printf "school s%d 100:", s
-      for (i = 0; i < count[s]; i++) printf " a%d", ranked[s, i]
-      print ""
-    }
-
-    for (a = d; a < 20001; a += 100) print "applicant a" a ":" choices[a]
-  }
-}' > market
+# The tick limit below was measured on exactly this market, and says nothing about another.
+test "$(cksum < market)" = '1408432689 6890675'
 
 "$PROGRAM" solve market > expected
 expect_cheap_run 1 549090
