@@ -5,7 +5,7 @@ import ./intake { count_applied }
 import ./ledger { Ledger }
 import ./market { ApplicantId, Market, SchoolId }
 import ./notice { Notice, application, rejection }
-import ./outcome { current_choice }
+import ./settling { current_choice }
 
 pub spec fn is_ledger_of(market: Market, ledger: Ledger) -> Bool {
   ledger.district < market.districts.size and ledger.is_about(market.districts[ledger.district])

@@ -5,7 +5,7 @@
 import ./history { application_count, holds, is_lawful, is_within }
 import ./market { ApplicantId, Market, SchoolId }
 import ./notice { Notice }
-import ./outcome { current_choice, holds_all_that_fit, holds_only_current_choice, is_settled }
+import ./settling { current_choice, holds_all_that_fit, holds_only_current_choice, is_settled }
 import ./stability { has_applicant, has_school, ranking_of, seats_of }
 
 pub spec fn is_over(market: Market, history: [Notice]) -> Bool {

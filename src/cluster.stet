@@ -17,11 +17,11 @@ import ./ledger { count_overflowed }
 import ./market { ApplicantId, District, Market, Placement, SchoolId, are_rosters_in }
 import ./node { Envelope, Journal, Node, add_up_to_zero, is_backed_by }
 import ./notice { Notice, application, rejection }
-import ./outcome {
+import ./progress { choice_count, notices_per_choice, saving_all_uses_one_up, unused_count }
+import ./settling {
   current_choice, current_placement, holds_only_current_choice, is_settled, nothing_is_pending,
   settled_is_complete, settled_is_optimal,
 }
-import ./progress { choice_count, notices_per_choice, saving_all_uses_one_up, unused_count }
 import ./stability { has_applicant, has_school, is_applicant_optimal, seats_of }
 
 // `node` is none from a crash until the restart.

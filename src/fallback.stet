@@ -6,7 +6,7 @@
 import ./history { has_room, is_lawful, saved_is_due }
 import ./market { Applicant, ApplicantId, Market, Placement, SchoolId, first_market, second_market }
 import ./notice { Notice, rejection }
-import ./outcome { current_choice }
+import ./settling { current_choice }
 import ./stability {
   choices_of, has_applicant, is_acceptable, is_stable, pupil_count, ranking_of, seat_of, seats_of,
 }

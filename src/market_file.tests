@@ -77,7 +77,11 @@ expect not parse(
 
 test "a market that's written out reads back the same" (seed: u32) {
   crowded = samples.crowded_market(seed)
-  drawn = each(crowded, samples.with_changes(crowded, seed), samples.with_everything(crowded, seed))
+  drawn = each(
+    crowded,
+    samples.with_late_and_leaving(crowded, seed),
+    samples.with_everything(crowded, seed),
+  )
   expect parse(samples.file_text(drawn)) == drawn
 }
 

@@ -30,7 +30,8 @@ test "a seat stays empty rather than go to someone who wasn't ranked" {
   expect school_names(text) == ["-", "-"]
 }
 
-// The rest of this file checks the spec's own words, by trying every possible placement.
+// A slow model of "applicant-optimal and stable", which tries every possible placement, and the
+// tests that compare each round with it. It must share no logic with `solve`.
 
 fn applicant_ids(market: Market) -> List<ApplicantId> {
   var ids = List<ApplicantId>()
@@ -103,8 +104,9 @@ test "the placement is stable, and no stable one is better for anyone" {
   expect markets_with_a_choice >= 10
 }
 
-// The second round in the tickets' words, as an ordinary market. With `can_fall_back`, a first
-// offer that was left off a changed list comes at its end.
+// The second round, as an ordinary market. Those who withdraw list nothing, a changed list takes
+// the old one's place, and each school ranks the holders of its first offers first. With
+// `can_fall_back`, a first offer that was left off a changed list comes at its end.
 fn second_market(market: Market, first: Placement, can_fall_back: Bool = true) -> Market {
   var districts = market.districts
   for district in 0..districts.size {
@@ -133,7 +135,7 @@ fn second_market(market: Market, first: Placement, can_fall_back: Bool = true) -
 test "the second placement is the best stable one, once schools rank their first offers first" {
   var markets_with_a_choice = 0
   for seed in 0..400 {
-    market = samples.with_changes(samples.random_market(seed, 4, 3), seed)
+    market = samples.with_late_and_leaving(samples.random_market(seed, 4, 3), seed)
     Placements { first, second: some(second) } = solve(market) else panic("it has two rounds")
     if expect_best_stable(second_market(market, first), second) > 1 { markets_with_a_choice += 1 }
   }
@@ -153,6 +155,8 @@ test "with changed lists, the second placement is the best stable one on the new
 
   expect markets_with_a_choice >= 3
 }
+
+// How the two rounds relate. These markets are too large to try every placement.
 
 test "falling back changes a market's result only if someone would go from a seat to none" {
   var clash_count = 0
@@ -180,7 +184,7 @@ test "falling back changes a market's result only if someone would go from a sea
 
 test "a changed list makes no difference to anyone's first offer" (seed: u32) {
   drawn = samples.crowded_market(seed)
-  market = each(drawn, samples.with_changes(drawn, seed))
+  market = each(drawn, samples.with_late_and_leaving(drawn, seed))
   expect solve(samples.with_new_lists(market, Int(seed) + 1)).first == solve(market).first
 }
 
@@ -206,12 +210,12 @@ fn first_offers_by_name(market: Market) -> List<(Text, SchoolId)> {
 test "the first round is as if the late applicants and withdrawals weren't in the file" (
   seed: u32,
 ) {
-  market = samples.with_changes(samples.crowded_market(seed), seed)
+  market = samples.with_late_and_leaving(samples.crowded_market(seed), seed)
   expect first_offers_by_name(market) == first_offers_by_name(without_late(market))
 }
 
 test "nobody who stays ends with less than their first offer" (seed: u32) {
-  market = samples.with_changes(samples.crowded_market(seed), seed)
+  market = samples.with_late_and_leaving(samples.crowded_market(seed), seed)
   Placements { first, second: some(second) } = solve(market) else panic("it has two rounds")
   for id in applicant_ids(market) {
     (before, after) = (first[id.district][id.number], second[id.district][id.number])

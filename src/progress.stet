@@ -3,7 +3,7 @@ import ./balances { all_applicants }
 import ./history { due_names_members, is_due, is_lawful, is_within }
 import ./market { ApplicantId, Market, Placement, SchoolId, second_market }
 import ./notice { Notice, application, rejection }
-import ./outcome { current_choice, is_settled }
+import ./settling { current_choice, is_settled }
 import ./stability { choices_of, has_applicant }
 
 // The length of all the applicants' lists together.

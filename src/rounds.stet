@@ -10,13 +10,13 @@ import ./cluster {
 }
 import ./fallback { first_offer_is_a_floor, is_no_worse }
 import ./first_offers { differ_only_in_changes, first_placements_agree }
-import ./market { ApplicantId, Market, Placements, first_market, second_market }
 import ./ledger { count_overflowed }
+import ./market { ApplicantId, Market, Placements, first_market, second_market }
 import ./node { Envelope }
-import ./outcome { current_placement, is_settled, settled_is_complete, settled_is_optimal }
 import ./progress {
   choice_count, second_choice_count, second_lists_are_bounded, shorter_lists_have_fewer_choices,
 }
+import ./settling { current_placement, is_settled, settled_is_complete, settled_is_optimal }
 import ./stability { has_applicant, is_applicant_optimal }
 
 pub table Round | number: Int {

@@ -9,7 +9,7 @@ test "the rules hold in any order of events, and calm periods end both rounds" (
   steps: u8,
 ) {
   drawn = each(samples.random_market(seed, 5, 3), samples.crowded_market(seed))
-  market = each(samples.with_changes(drawn, seed), samples.with_everything(drawn, seed))
+  market = each(samples.with_late_and_leaving(drawn, seed), samples.with_everything(drawn, seed))
   var rounds = Rounds(market), rng = random.new(seed)
   best = one_machine.solve(rounds.market)
   for round in Round.all {
@@ -25,7 +25,7 @@ test "the rules hold while some districts are in the second round and others in 
   has_new_lists = each(false, true)
   var overlap_count = 0
   for seed in 0..20 {
-    var market = samples.with_changes(samples.crowded_market(seed), seed)
+    var market = samples.with_late_and_leaving(samples.crowded_market(seed), seed)
     if has_new_lists { market = samples.with_new_lists(market, seed + 1) }
     var rounds = Rounds(market), rng = random.new(seed), has_overlapped = false
     best = one_machine.solve(market)
@@ -75,7 +75,7 @@ test "nor does it cost the first offer of someone who left that off their new li
     and first[0][0] is not none
 }
 
-test "a market with none of those lines never starts a second round" (seed: u32) {
+test "a market with no late, withdraw or change line never starts a second round" (seed: u32) {
   var rounds = Rounds(samples.random_market(seed, 5, 3))
   for _ in 0..3 { run_calm_period(edit rounds, :first) }
   expect rounds.second is none and rounds.placements() == one_machine.solve(rounds.market)
@@ -103,8 +103,9 @@ fn Rounds.random_lap(self, edit rng: random.Rng) -> List<Step> {
 // The claim on `run_laps` would say nothing if no steps counted as a lap.
 test "laps can be found after any failures, and they end each round" (seed: u32, steps: u8) {
   drawn = samples.random_market(seed, 5, 3)
-  var rounds =
-    Rounds(each(drawn, samples.with_changes(drawn, seed), samples.with_everything(drawn, seed)))
+  var rounds = Rounds(
+    each(drawn, samples.with_late_and_leaving(drawn, seed), samples.with_everything(drawn, seed))
+  )
   var rng = random.new(seed)
   best = one_machine.solve(rounds.market)
   for _ in 0..steps { take_random_step(edit rounds, edit rng, best) }

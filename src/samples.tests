@@ -48,7 +48,7 @@ pub fn long_list_market(start: Str, length: Size, district_count: Size) -> Marke
 
 // The same market, with about one applicant in five late and one in five withdrawing. If it has any
 // applicants, it has a second round.
-pub fn with_changes(market: Market, seed: Int) -> Market {
+pub fn with_late_and_leaving(market: Market, seed: Int) -> Market {
   var rng = random.new(seed)
   loop {
     var districts = market.districts
@@ -62,9 +62,9 @@ pub fn with_changes(market: Market, seed: Int) -> Market {
       }
     }
 
-    changed = Market(districts)
-    if changed.has_second_round or changed.districts.all(members => members.applicants.is_empty()) {
-      return changed
+    drawn = Market(districts)
+    if drawn.has_second_round or drawn.districts.all(members => members.applicants.is_empty()) {
+      return drawn
     }
   }
 }
@@ -93,7 +93,7 @@ pub fn with_new_lists(market: Market, seed: Int) -> Market {
 
 // The same market, with withdrawals, late applicants and changed lists.
 pub fn with_everything(market: Market, seed: Int) -> Market {
-  with_new_lists(with_changes(market, seed), seed + 1)
+  with_new_lists(with_late_and_leaving(market, seed), seed + 1)
 }
 
 // Some districts are empty, some schools have no seats, and most rankings leave someone out.

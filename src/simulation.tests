@@ -27,7 +27,7 @@ test "a round ends as on one machine, whatever fails first" (
   faults = Faults { loss, repeat, crash, delay: u32(extra_delay) + 1, calm_after }
   market = samples.random_market(seed, 5, 3)
   expect_good_round(
-    each(market, samples.with_changes(market, seed), samples.with_new_lists(market, seed)),
+    each(market, samples.with_late_and_leaving(market, seed), samples.with_new_lists(market, seed)),
     faults,
     seed,
   )
@@ -36,7 +36,11 @@ test "a round ends as on one machine, whatever fails first" (
 test "so does a crowded round among many districts" (seed: u32, calm_after: u8) {
   market = samples.crowded_market(seed)
   expect_good_round(
-    each(market, samples.with_changes(market, seed), samples.with_everything(market, seed)),
+    each(
+      market,
+      samples.with_late_and_leaving(market, seed),
+      samples.with_everything(market, seed),
+    ),
     Faults { crash: 10, calm_after },
     seed,
   )
@@ -75,7 +79,7 @@ test "the second round outlasts a long chain that's only in the changed lists" {
 }
 
 test "the rounds overlap, and a node can crash between them" {
-  market = samples.with_changes(samples.chain_market(3), 1)
+  market = samples.with_late_and_leaving(samples.chain_market(3), 1)
   faults = Faults { crash: 20, calm_after: u32.max_value() }
   var seen = Set<Text>()
   for seed in 0..10 {
@@ -106,7 +110,7 @@ test "a round outlasts each fault at its worst" {
   faults = Faults { loss: each(0, 100), repeat: each(0, 100), crash: each(0, 100), calm_after: 100 }
   market = samples.random_market(2, 5, 3)
   expect_good_round(
-    each(market, samples.with_changes(market, 2), samples.with_new_lists(market, 2)),
+    each(market, samples.with_late_and_leaving(market, 2), samples.with_new_lists(market, 2)),
     faults,
     1,
   )
@@ -119,7 +123,7 @@ test "a round ends with no applicants, no schools or no districts" {
 
 test "the same seed gives the same run, and another seed doesn't" {
   drawn = samples.random_market(2, 8, 4)
-  market = each(drawn, samples.with_changes(drawn, 2), samples.with_everything(drawn, 2))
+  market = each(drawn, samples.with_late_and_leaving(drawn, 2), samples.with_everything(drawn, 2))
   expect events_of(market, Faults {}, 7) == events_of(market, Faults {}, 7)
   expect events_of(market, Faults {}, 7) != events_of(market, Faults {}, 8)
 }
@@ -209,7 +213,7 @@ fn expect_share(count: Int, total: Int, percent: Int) {
 
 test "the trace and the counts say what really happened to the cluster" (seed: u32) {
   drawn = samples.crowded_market(seed)
-  market = each(drawn, samples.with_changes(drawn, seed))
+  market = each(drawn, samples.with_late_and_leaving(drawn, seed))
   var events = List<(Int, Event)>(), copies = Map<Int, Int>()
   var saved = market.districts.map(_ => 0)
   outcome = run(market, Faults { crash: 15, calm_after: 100 }, seed, (tick, event, state) => {

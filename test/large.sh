@@ -19,10 +19,10 @@ grep -q 'no seat' simulated
 awk '$1 == "applicant" && ++n % 20 == 1 { $1 = "late" }
   { print }
   $1 == "applicant" && n % 10 == 9 { print "withdraw " substr($2, 1, length($2) - 1) }
-' market > changed
+' market > late_and_leaving
 
-"$PROGRAM" solve changed > solved
-"$PROGRAM" run changed --loss 30 --repeat 30 --crash 2 --calm-after 2000 > simulated
+"$PROGRAM" solve late_and_leaving > solved
+"$PROGRAM" run late_and_leaving --loss 30 --repeat 30 --crash 2 --calm-after 2000 > simulated
 cmp solved simulated
 test "$(wc -l < simulated)" -eq "$applicants"
 grep -q ': s[0-9]* -> s' simulated
@@ -36,10 +36,10 @@ awk '{ print }
     for (i = NF; i > 3; i--) printf " %s", $i
     print ""
   }
-' changed > relisted
+' late_and_leaving > changed_lists
 
-"$PROGRAM" solve relisted > resolved
-"$PROGRAM" run relisted --loss 30 --repeat 30 --crash 2 --calm-after 2000 > simulated
+"$PROGRAM" solve changed_lists > resolved
+"$PROGRAM" run changed_lists --loss 30 --repeat 30 --crash 2 --calm-after 2000 > simulated
 cmp resolved simulated
 test "$(cksum < resolved)" != "$(cksum < solved)"
 test "$(grep -c ': s[0-9]* -> no seat' simulated)" = 0

@@ -29,8 +29,8 @@ diff first second
 diff expected placed
 
 # If the second applicant withdraws, the second round moves everyone back to their first choice.
-sed 's/^applicant extra.*/&\nwithdraw extra/' market > changed
+sed 's/^applicant extra.*/&\nwithdraw extra/' market > one_leaving
 awk '$1 == "extra:" { print $0 " -> has withdrawn"; next }
   { print $0 " -> s" substr($1, 2) + 0 }' expected > moved
-"$PROGRAM" run changed --delay 1 --calm-after 0 > placed
+"$PROGRAM" run one_leaving --delay 1 --calm-after 0 > placed
 diff moved placed

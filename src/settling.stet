@@ -1,4 +1,5 @@
-// Where a lawful history leaves each applicant. Only claims use this module.
+// Where a lawful history leaves each applicant, and what follows once they're all settled.
+// Only claims use this module.
 import ./history {
   application_count, has_room, holds, is_due, is_lawful, is_within, stays_due,
   rejections_are_forced, saved_is_due,
