@@ -30,11 +30,12 @@ pub type Node {
   outbox: List<Envelope> = [],
   pub readonly balances: List<Int?>,  // the lowest that each district has reported
   pub readonly is_closed: Bool,
-  retry_count: Int = 0,          // since the node started, until its pauses stop growing
   pub readonly pause: Size = 0,  // how many retries will pass before one asks for balances
+  next_pause: Size = 0,          // how long the pause after that question will be
+  retries_in_cycle: Size = 0,    // `next_pause` grows each time that this comes around to 0
 }
   claim @ledger.district < @balances.size
-  claim 0 <= @retry_count < retries_per_longer_pause * @balances.size and @pause < @balances.size
+  claim @pause <= @next_pause < @balances.size and @retries_in_cycle < retries_per_longer_pause
   claim every notice in @unconfirmed { @ledger.has_issued(notice) }
   claim every envelope in @outbox { is_backed_by(envelope, @ledger) }
   claim every envelope in @outbox {
@@ -169,8 +170,9 @@ pub fn Node.retry(edit self) {
   claim identical(self, Node {
     ..old self,
     outbox: @outbox,
-    retry_count: @retry_count,
     pause: @pause,
+    next_pause: @next_pause,
+    retries_in_cycle: @retries_in_cycle,
   })
 
   claim every envelope: Envelope {
@@ -200,18 +202,24 @@ pub fn Node.retry(edit self) {
     @outbox.push(Envelope { from, to: notice.recipient(), message: :notice(notice) })
   }
 
-  // The pauses grow until they leave less than one question for each retry, on average.
-  longest_pause = @balances.size - 1
-  if @retry_count / retries_per_longer_pause < longest_pause { @retry_count += 1 }
+  @grow_next_pause()
   if @pause > 0 {
     @pause -= 1
     return
   }
 
-  @pause = @retry_count / retries_per_longer_pause
+  @pause = @next_pause
   for to in 0..@balances.size {
     if to != from { @outbox.push(Envelope { from, to, message: :question }) }
   }
+}
+
+// At the longest pause, a node among N districts asks the others on every Nth retry. That's less
+// than one question for each retry, on average, so the pause grows no further.
+fn Node.grow_next_pause(edit self) {
+  longest_pause = @balances.size - 1
+  @retries_in_cycle = (@retries_in_cycle + 1) % retries_per_longer_pause
+  if @retries_in_cycle == 0 and @next_pause < longest_pause { @next_pause += 1 }
 }
 
 // Saves what the node has learned, and only then hands over its messages. They have no other way
