@@ -1,17 +1,46 @@
 # Cross District Offer Matcher
 
-School districts share an admissions round. Each runs a node that knows only its own applicants and
-schools, and the nodes match them by deferred acceptance. This program runs those nodes on a
-simulated network that loses, delays, reorders and repeats packets, while nodes crash and restart
-with only what they saved. If some applicants withdraw, apply late or change their lists, the nodes
-hold a second round.
+Neighboring school districts share an admissions round. Applicants rank schools, and schools have
+limited seats and rank applicants. Each district runs a server, called a *node*, that knows only its
+own applicants and schools.
 
-## Running it
+The nodes match them by *deferred acceptance*. Each applicant applies to their favorite school,
+which holds its best candidates for now and rejects the rest, who try their next choice. The result
+is *stable*: no applicant and school would both rather have each other. Of all the stable results,
+it's the best for every applicant.
+
+This program runs those nodes on a simulated network that loses, delays, reorders and repeats
+packets, while nodes crash and restart with only what they saved. It prints who gets which seat, and
+checks that against what one machine would compute with everything in view.
+
+## A first run
+
+The districts, schools and applicants make up a *market*. This one is in examples/valley.txt:
+
+    district north
+    school oak 2: eve cy ann bo fay
+    applicant ann: oak pine elm
+    applicant bo: oak elm ash
+
+    district south
+    school elm 1: bo dee cy eve
+    school ash 1: dee fay bo
+    applicant cy: elm oak
+    applicant dee: elm ash
+
+    district west
+    school pine 1: ann eve fay
+    applicant eve: pine oak
+    applicant fay: ash pine oak
+
+Oak has two seats and likes Eve best, and Ann's favorite is oak. From the top of this project, build
+the program and run that market:
 
     stet build -o tmp/matcher
     tmp/matcher run examples/valley.txt
 
-That prints each applicant's school, and then a summary on standard error:
+It prints each applicant's school, and then a summary on standard error. A *tick* is one step of
+simulated time.
 
     ann: oak
     bo: elm
@@ -21,66 +50,19 @@ That prints each applicant's school, and then a summary on standard error:
     fay: no seat
     seed 1: final by tick 178, and the same as on one machine (packets 250, lost 49, repeated 44, crashes 8)
 
-The same market, options and seed always replay the same run, so any run can be traced afterward.
+## Writing a market
 
-    tmp/matcher sweep examples/valley.txt --runs 1000 --loss 60 --crash 20   # check seeds 1 to 1000
-    tmp/matcher run examples/valley.txt --seed 7 --loss 60 --crash 20 --trace   # replay one of them
-    tmp/matcher solve examples/valley.txt   # what one machine computes
-
-| Option of `run` and `sweep` | Default | Meaning |
-|-|-|-|
-| `--loss N` | 20 | Percent of packets that are lost |
-| `--repeat N` | 20 | Percent of arriving packets that come again, often much later |
-| `--crash N` | 5 | Percent of a node's turns that end in a crash, before, during or just after its save |
-| `--delay N` | 5 | The most ticks that a packet takes. Each has its own delay, which reorders them |
-| `--calm-after N` | 500 | The tick at which losses, repeats and crashes stop |
-
-**Some options make a large run long, and without `--trace` nothing is printed meanwhile.** `sweep`
-prints a line only as each run ends.
-
-- **A later `--calm-after`,** above all with a high `--crash` or `--loss`. A restarted node sends its
-  notices all over again, so a large round may get almost nowhere until the calm. A short `--delay`
-  fits more retries into those ticks.
-- **A high `--repeat`.** A repeat can itself be repeated, so at 95 a packet arrives about 20 times.
-  A run goes on until the network is silent, even after every offer is final. With `--repeat 100`
-  that's not before `--calm-after`, and the time grows with its square: six applicants take about 3
-  minutes at 100,000.
-
-These rough times are for the first market in test/large.sh, with 20,000 applicants in 10 districts:
-
-| Options | `run` |
-|-|-|
-| none, or `--crash 20` | 2 s |
-| `--calm-after 10000` | 20 s |
-| `--crash 20 --calm-after 10000` | 45 s |
-| `--crash 20 --calm-after 10000 --delay 1` | 110 s |
-| `--repeat 95` | 40 s |
-| `--repeat 95 --calm-after 1000` | 160 s |
-| `--repeat 95 --calm-after 3000` | stopped after 400 s |
-
-The exit code is 1 if a round gets stuck or differs from one machine's, which would be a bug, 2 for
-a bad option or market, and 3 if a command's standard output was lost, or 141 if its reader left.
-
-## A market
-
-    district north
-    school oak 2: bo ann     # two seats, and it likes bo best
-    applicant ann: elm oak   # ann likes elm best
-
-    district south
-    school elm 1: ann bo
-    applicant bo: elm
-
-Schools and applicants belong to the district above them. A name is one word, without `:`, `#`, a
-control character or a mark that changes the direction of text. The file is UTF-8, and its lines
-end with LF or CR LF. Any other line break within a line is refused.
+Schools and applicants belong to the district above them, and each list begins with the favorite. A
+name is one word, without `:`, `#`, a control character or a mark that changes the direction of
+text. The file is UTF-8, and its lines end with LF or CR LF. Any other line break within a line is
+refused.
 
 - **Lists may be partial.** Nobody is matched with someone who isn't on their list, so an applicant
-  can end with no seat while a school that didn't rank them has an empty one. The one exception is
-  a first offer that's left off a [changed list](#changing-a-list).
+  can end with no seat while a school that didn't rank them has an empty one. The
+  [second round](#the-second-round) makes one exception.
 - **Names are compared byte for byte.** `José`, typed with two different encodings of the accent, is
   two applicants.
-- **`#` begins a comment even inside a word.** In a list, `ps#2 elm` means just `ps`.
+- **`#` begins a comment, even inside a word.** In a list, `ps#2 elm` means just `ps`.
 - **A file that's cut short can pass for another market,** as when `withdraw anna` becomes
   `withdraw ann`. So if a market is accepted, and its file isn't empty and doesn't end with LF,
   `run`, `sweep` and `solve` first print this on standard error, and then carry on as usual:
@@ -90,10 +72,37 @@ end with LF or CR LF. Any other line break within a line is refused.
   That's so even if the last line is blank or a comment, or ends with CR alone. A file that's cut
   exactly at the end of a line can't be told from a whole one, and gets no warning.
 
-## A second round
+## The second round
 
-A market has a second round if it has a `late`, `withdraw` or `change` line.
-examples/second_round.txt has the first two:
+A market has a second round if it has any of these three lines:
+
+- **`late gil: ash oak`** adds an applicant who takes part only in the second round. Schools rank
+  them in their ordinary lists.
+- **`withdraw ann`** has an applicant take part in the first round and then leave.
+- **`change ann: ash elm`** gives an applicant a new list for the second round. It follows the same
+  rules as any applicant's list, and needn't resemble the old one.
+
+`withdraw` and `change` name one of that district's own applicants, above or below the line, and
+only that district's node is told. An applicant can have at most one of these three lines.
+
+The first round places everyone as if those lines weren't in the file, and its results are the
+*first offers*. The second round is among the late applicants and all who stay, and has these rules:
+
+- Everyone applies with their whole list, which is the new one if they changed it.
+- Each school ranks first those who hold its first offer, and then the rest, each group in its
+  list's order. It still takes nobody who isn't on its list.
+- A first offer that's left off a changed list counts as that list's last choice. That's the only
+  way to get a school that isn't on your list. Even an empty list keeps the seat, so to give one up,
+  use `withdraw`.
+
+So nobody who stays can lose out, and a freed seat can start a chain of moves. `run` and `sweep`
+check both rounds against one machine, and the summary's tick is when the last second offer became
+final. A trace marks each packet `[round 1]` or `[round 2]`, and after
+`north makes its offers final` it has `north makes its second offers final`.
+
+### Withdrawals and late applicants
+
+This market is in examples/second_round.txt:
 
     district north
     school oak 1: ann bo gil fay
@@ -115,14 +124,7 @@ examples/second_round.txt has the first two:
     late gil: ash oak pine
     late hal: elm pine
 
-A `late` applicant takes part only in the second round, and schools rank them in their ordinary
-lists. `withdraw` names one of that district's own applicants, above or below it, who takes part in
-the first round and then leaves. A late applicant can't withdraw, and nobody can do so twice.
-
-The first round places everyone as if the late applicants weren't in the file. The second is among
-them and all who stay, with their whole lists. Each school ranks first those who hold its first
-offer, and then the rest, each group in its list's order. So nobody who stays can lose out, and a
-freed seat can start a chain of moves. An arrow marks everyone whose position changed:
+`tmp/matcher run examples/second_round.txt` marks everyone whose position changed with an arrow:
 
     ann: oak -> has withdrawn
     bo: elm -> oak
@@ -133,13 +135,9 @@ freed seat can start a chain of moves. An arrow marks everyone whose position ch
     gil: applied late -> pine
     hal: applied late -> no seat
 
-`run` and `sweep` check both rounds against one machine, and the summary's tick is when the last
-second offer became final. A trace marks each packet `[round 1]` or `[round 2]`, and after
-`north makes its offers final` it has `north makes its second offers final`.
+### Changed lists
 
-## Changing a list
-
-`change` gives an applicant a new list for the second round, as in examples/changed_lists.txt:
+This market is in examples/changed_lists.txt:
 
     district north
     school oak 1: ann bo
@@ -156,83 +154,71 @@ second offer became final. A trace marks each packet `[round 1]` or `[round 2]`,
     change cy: elm pine
     change dee: ash
 
-The first round uses the `applicant` line, and the second uses the new list, which needn't resemble
-it. Schools rank as they always do in that round, and take nobody who isn't on their own list.
+Dee now asks only for ash, which doesn't rank her, so she keeps pine.
+`tmp/matcher run examples/changed_lists.txt` prints this:
 
     ann: oak -> ash
     bo: no seat -> oak
     cy: no seat
     dee: pine
 
-**A first offer is still a guarantee.** If it's left off the new list, it counts as that list's last
-choice. Dee asked only for ash, which doesn't rank her, so she keeps pine. Even an empty list keeps
-the seat: to give one up, use `withdraw`.
+## Commands and options
 
-`change` names one of that district's own applicants, above or below it, and only that district's
-node is told. Its list follows the same rules as any applicant's. Someone who is late or withdraws
-can't change their list, and nobody can do so twice.
+`run` simulates a market with one seed, `sweep` checks many seeds, and `solve` prints what one
+machine computes. The same market, options and seed always replay the same run, so any run can be
+traced afterward.
 
-## How it works
+    tmp/matcher sweep examples/valley.txt --runs 1000 --loss 60 --crash 20   # check seeds 1 to 1000
+    tmp/matcher run examples/valley.txt --seed 7 --loss 60 --crash 20 --trace   # replay one of them
+    tmp/matcher solve examples/valley.txt
 
-- **Messages are facts.** "Ann applies to oak" and "oak rejects ann" stay true, and a node's state
-  depends only on the set of these notices that it has received. So order and repeats don't matter.
-- **A node saves before it speaks.** It adds each new notice to its journal before it sends anything
-  that rests on it, and repeats its own notices until it gets a receipt. After a crash it replays
-  the journal and sends again.
-- **The round ends by counting.** A district's *balance* is its applicants who haven't run out of
-  choices, less the seats that its schools have filled. All the balances add up to the number of
-  applicants who are still looking. A balance never rises, so a stale one is never too low. Each
-  node asks the others for theirs, and makes its offers final when they add up to 0. No coordinator
-  or snapshot is needed. A district that never returns keeps the others waiting, even if it has no
-  applicants or schools.
-- **A node that has waited long asks less often.** It retries every 2 × `--delay` + 3 ticks, and
-  repeats its notices each time. At first it asks for balances each time too. Then it pauses between
-  questions, for an eighth of the time since it started, until with N districts it asks on every Nth
-  retry. A restart or a new round begins that afresh. So a round may end about an eighth later than
-  it could, or much later if questions are still being lost.
-- **The second round is the same rules on other lists.** When a district's first offers are final,
-  so are its schools' rosters, and those two are all that it needs for the second round's lists. Its
-  machine then starts another node, with a journal of its own, and the first goes on answering. A
-  packet that comes too early is missed, and its sender repeats it.
+The exit code is 1 if a round gets stuck or differs from one machine's, which would be a bug. It's 2
+for a bad option or market, 3 if a command's standard output was lost, and 141 if its reader left.
 
-The nodes' rules are in src/node.stet, which builds on ledger, intake (a school) and search (an
-applicant), and src/market_rounds.stet has each round's lists. src/cluster.stet has everything that
-can happen to one round's nodes, src/rounds.stet puts both rounds on the same machines, and
-src/simulation.stet chooses what happens. The other cluster_ and rounds_ files, and the modules that
-say "Only claims use this module", are the proofs.
+| Option of `run` and `sweep` | Default | Meaning |
+|-|-|-|
+| `--loss N` | 20 | Percent of packets that are lost |
+| `--repeat N` | 20 | Percent of arriving packets that come again, often much later |
+| `--crash N` | 5 | Percent of a node's turns that end in a crash, before, during or just after its save |
+| `--delay N` | 5 | The most ticks that a packet takes. Each has its own delay, which reorders them |
+| `--calm-after N` | 500 | The tick at which losses, repeats and crashes stop |
 
-### Time and traffic
+**Some options make a large run long, and without `--trace` nothing is printed meanwhile.** `sweep`
+prints a line only as each run ends.
 
-In a large market with few districts, nearly all packets are notices and their receipts. The rest
-are about balances. While the nodes are newly started, as they keep being until the crashes stop,
-each asks every other on most retries, so that traffic grows with the square of the number of
-districts. As a round goes on, it thins out to about one question and answer a node on each retry.
+- **A later `--calm-after`,** above all with a high `--crash` or `--loss`. A restarted node sends
+  its notices all over again, so a large round may get almost nowhere until the calm. A short
+  `--delay` fits more retries into those ticks.
+- **A high `--repeat`.** A repeat can itself be repeated, so at 95 a packet arrives about 20 times.
+  A run goes on until the network is silent, even after every offer is final. With `--repeat 100`
+  that's not before `--calm-after`, and the time grows with its square: six applicants take about 3
+  minutes at 100,000.
 
-That matters when there are just too few seats, since one chain of rejections can then run for
-hundreds of thousands of ticks. These runs have the default options. Their times varied by a factor
-of two on a busy machine.
+These rough times are for the first market in test/large.sh, with 20,000 applicants in 10 districts:
 
-| Applicants | Districts | Seats | `run` | Packets | Final by tick |
-|-|-|-|-|-|-|
-| 20,000 | 100 | 20,000 | 2 s | 1.7 million | 2,743 |
-| 20,001 | 10 | 20,000 | 2 s | 1.4 million | 313,677 |
-| 20,001 | 100 | 20,000 | 4 s | 6.5 million | 297,101 |
-| 20,000 | 1,000 | 25,000 | 75 s | 50 million | 585 |
-| 200,000 | 10 | 180,000 | 35 s, in 630 MB | 18 million | 998 |
-| 200,000, in two rounds | 10 | 180,000 | 45 s, in 940 MB | 22 million | 1,298 |
-
-In the first three, each applicant lists 30 of 200 schools. In the others, they list up to 8.
+| Options | `run` |
+|-|-|
+| none, or `--crash 20` | 1 to 2 s |
+| `--calm-after 10000` | 15 s |
+| `--crash 20 --calm-after 10000` | 30 s |
+| `--crash 20 --calm-after 10000 --delay 1` | 70 s |
+| `--repeat 95` | 25 s |
+| `--repeat 95 --calm-after 1000` | 110 s |
+| `--repeat 95 --calm-after 3000` | stopped after 400 s |
 
 ## What's proved, and what's tested
+
+A proved rule holds for every input, and a tested one holds for those that were tried.
+`stet prove --thorough` checks the proofs, and `stet test --thorough --scripts` runs the tests.
 
 ### Proved
 
 These hold of the nodes' own code, for any market and any order of deliveries, losses, repeats,
 crashes and restarts.
 
-Each round is judged by its own lists, and whoever sits it out has an empty one. In the second
-round, each school ranks the holders of its first offers first. A changed list replaces the old one,
-and a first offer that was left off is added at its end.
+Each round is judged by its own lists, as [The second round](#the-second-round) gives them, and
+whoever sits a round out has an empty one. [How it works](#how-it-works) explains notices, receipts
+and retries.
 
 These hold within each round (src/cluster.stet and src/cluster_guarantees.stet):
 
@@ -267,7 +253,8 @@ saved, and every packet that was on the network has arrived, in any order and wi
 steps among them. Then every district's first offers are final within 10 laps for each choice on the
 applicants' lists, one for each district, and 15 more. That allows for the pauses between questions.
 After that, any second round ends within a limit that's worked out the same way. There, someone who
-changed their list counts as their new choices plus one.
+changed their list counts as their new choices plus one. src/cluster_ending.stet shows how the limit
+adds up.
 
 Three things are proved outside the nodes:
 
@@ -291,19 +278,76 @@ its worst and on long chains of rejections.
 
 ### Only tested
 
-- **Replay.** The compiler also checks that the simulator uses no clock or outside randomness.
-- **Traffic:** that a long chain of rejections, in either round, costs a few packets for each
-  rejection and district, and that its end is soon noticed.
-- **Seeds and options:** that `run` and `sweep` pass them on to the simulator, and that each run of
-  a sweep has its own seed.
-- **The simulator's faults:** that each happens as often as its option says, that packets take every
-  time up to `--delay`, and that the trace and the counts match what happened.
-- **`solve`,** which is compared with a search of every placement in small markets, and with the
-  nodes on drawn markets of up to 12 districts, in both rounds. The scripts in test/ run 20,000
-  applicants, and 200 districts.
-- **That an empty list is as good as absence:** that the first round matches that of a file with the
-  late applicants taken out.
-- **That falling back on a first offer** alters the result only in a market where someone would
-  otherwise go from a seat to none.
-- **Reading and printing:** that a market is what its file says, that a bad file, withdrawal or
-  change is refused, and that the output names the right schools and has the right arrows.
+- **A seed replays its run.** The compiler also checks that the simulator uses no clock or outside
+  randomness.
+- **Traffic stays low.** A long chain of rejections, in either round, costs a few packets for each
+  rejection and district, and its end is soon noticed.
+- **Seeds and options reach the simulator** from `run` and `sweep`, and each run of a sweep has its
+  own seed.
+- **The simulator's faults follow their options.** Each happens as often as its option says, packets
+  take every time up to `--delay`, and the trace and the counts match what happened.
+- **`solve` gives the right placement.** It's compared with a search of every placement in small
+  markets, and with the nodes on drawn markets of up to 12 districts, in both rounds. The scripts in
+  test/ run 20,000 applicants, and 200 districts.
+- **An empty list is as good as absence.** The first round matches that of a file with the late
+  applicants taken out.
+- **Falling back on a first offer** alters the result only in a market where someone would otherwise
+  go from a seat to none.
+- **Files are read and results are printed correctly.** A market is what its file says, a bad file,
+  withdrawal or change is refused, and the output names the right schools and has the right arrows.
+
+## How it works
+
+- **Messages are facts.** "Ann applies to oak" and "oak rejects ann" stay true, and a node's state
+  depends only on the set of these *notices* that it has received. So order and repeats don't
+  matter.
+- **A node saves before it speaks.** It adds each new notice to its journal before it sends anything
+  that rests on it, and repeats its own notices until it gets a receipt. After a crash it replays
+  the journal and sends again.
+- **The round ends by counting.** A district's *balance* is its applicants who haven't run out of
+  choices, less the seats that its schools have filled. All the balances add up to the number of
+  applicants who are still looking. A balance never rises, so a stale one is never too low. Each
+  node asks the others for theirs, and makes its offers final when they add up to 0. No coordinator
+  or snapshot is needed. A district that never returns keeps the others waiting, even if it has no
+  applicants or schools.
+- **A node that has waited long asks less often.** It retries every 2 × `--delay` + 3 ticks, and
+  repeats its notices each time. At first it asks for balances each time too. Then it pauses between
+  questions, for an eighth of the time since it started, until with N districts it asks on every Nth
+  retry. A restart or a new round begins that afresh. So a round may end about an eighth later than
+  it could, or much later if questions are still being lost.
+- **The second round is the same rules on other lists.** When a district's first offers are final,
+  so are its schools' rosters, and those two are all that it needs for the second round's lists. Its
+  machine then starts another node, with a journal of its own, and the first goes on answering. A
+  packet that comes too early is missed, and its sender repeats it.
+
+The nodes' rules are in src/node.stet, which builds on ledger, intake (a school) and search (an
+applicant), and src/market_rounds.stet has each round's lists. src/cluster.stet has everything that
+can happen to one round's nodes, src/rounds.stet puts both rounds on the same machines, and
+src/simulation.stet chooses what happens. The other cluster_ and rounds_ files, and the modules that
+say "Only claims use this module", are the proofs.
+
+Most modules have their tests beside them, in a .tests file. src/worked_examples.tests and
+src/bad_files.tests give whole markets to the command. src/samples.tests and src/driver.tests have
+the helpers that tests share, and the scripts in test/ try the built program.
+
+### Time and traffic
+
+In a large market with few districts, nearly all packets are notices and their receipts. The rest
+are about balances. While the nodes are newly started, as they keep being until the crashes stop,
+each asks every other on most retries, so that traffic grows with the square of the number of
+districts. As a round goes on, it thins out to about one question and answer a node on each retry.
+
+That matters when there are just too few seats, since one chain of rejections can then run for
+hundreds of thousands of ticks. These runs have the default options. Their times varied by a factor
+of two on a busy machine.
+
+| Applicants | Districts | Seats | `run` | Packets | Final by tick |
+|-|-|-|-|-|-|
+| 20,000 | 100 | 20,000 | 2 s | 1.7 million | 2,743 |
+| 20,001 | 10 | 20,000 | 2 s | 1.4 million | 313,677 |
+| 20,001 | 100 | 20,000 | 4 s | 6.5 million | 297,101 |
+| 20,000 | 1,000 | 25,000 | 75 s | 50 million | 585 |
+| 200,000 | 10 | 180,000 | 35 s, in 630 MB | 18 million | 998 |
+| 200,000, in two rounds | 10 | 180,000 | 45 s, in 940 MB | 22 million | 1,298 |
+
+In the first three, each applicant lists 30 of 200 schools. In the others, they list up to 8.
